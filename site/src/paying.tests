@@ -1,3 +1,5 @@
+import ./money { Currency }
+
 fn piles_of(pairs: [(Value, Count)]) -> List<Pile> {
   pairs.map(((value, count)) => Pile { value, count })
 }
@@ -30,4 +32,44 @@ test "she can spend her last cent, and no more" {
 test "change is counted out from the largest coin down" {
   expect likely_change([1, 5, 10, 25], 68) == piles_of([(1, 3), (5, 1), (10, 1), (25, 2)])
   expect likely_change([5, 10], 3) is none
+}
+
+// A slow model: every sum that the purse can make, with the fewest coins that make it.
+fn every_sum(purse: [Pile]) -> Map<Int, Int> {
+  var fewest = Map<Int, Int>()
+  fewest[0] = 0
+  for pile in purse {
+    for sum, coins in copy fewest {
+      for count in 1..=pile.count {
+        edit best = fewest.get_or_insert(sum + count * pile.value, coins + count)
+        best = min(best, coins + count)
+      }
+    }
+  }
+
+  fewest
+}
+
+type Few = Int where 0 <= it <= 7
+type SmallPrice = Int where 0 <= it <= 3000
+
+// A none is a coin that she has none of, since it's the gaps in a purse that make paying hard.
+test "no handful is nearer the price, or as near with fewer coins" (
+  currency: Currency,
+  counts: [Few?; 11],
+  prices: [SmallPrice; 8],
+) {
+  set_time_limit(120s)
+  values = currency.values()
+  purse = List.filled_by(values.size, i => Pile { value: values[i], count: counts[i] else 0 })
+  handfuls = every_sum(purse).map((sum, coins) => (sum, coins))
+  for price in prices {
+    found = pay(purse, price).map(payment => (worth(payment.coins), count_all(payment.coins)))
+    expect found == handfuls.filter(((sum, _)) => sum >= price).min()
+  }
+}
+
+test "the fullest purse pays a large price exactly" {
+  purse = Currency.euros.values().map(value => Pile { value, count: 99 })
+  expect pay(purse, 300_123)?.change == 0
 }

@@ -1,0 +1,64 @@
+// The money that she's carrying.
+import json { Json }
+import ./money { Currency }
+import ./paying { Payment }
+import ./piles { Count, Pile, is_part_of, worth }
+
+pub type Purse {
+  pub readonly currency: Currency,
+  pub readonly coins: List<Pile>,
+  // The page can't know which coins a cashier gave back. So change isn't spent, or drawn as hers,
+  // until a grown-up has looked at it.
+  pub readonly uncounted_change: Int = 0,
+}
+  claim @coins.map(pile => pile.value) == @currency.values()
+  claim @uncounted_change >= 0
+
+pub Purse is Json
+
+pub fn Purse.new(currency: Currency) -> Purse {
+  Purse { currency, coins: currency.values().map(value => Pile { value, count: 0 }) }
+}
+
+pub fn Purse.money(self) -> Int { worth(@coins) }
+
+pub fn Purse.set_count(edit self, value: Int, count: Count) {
+  at = @coins.find_where(pile => pile.value == value) else return
+  @coins[at].count = count
+}
+
+pub fn Purse.spend(edit self, payment: Payment) {
+  proved require is_part_of(payment.coins, @coins) and payment.change >= 0
+  claim every i in 0..@coins.size {
+    @coins[i].count == (old @coins)[i].count - payment.coins[i].count
+  }
+
+  claim @uncounted_change == old @uncounted_change + payment.change
+
+  @coins = List.filled_by(@coins.size, i => {
+    Pile { value: @coins[i].value, count: @coins[i].count - payment.coins[i].count }
+  })
+
+  @uncounted_change += payment.change
+}
+
+// The coins that her change probably came in. It's none if the purse couldn't hold them.
+pub fn Purse.likely_change(self) -> List<Pile>? {
+  change = try paying.likely_change(@currency.values(), @uncounted_change)
+  for i, pile in change {
+    if @coins[i].count + pile.count > piles.max_count { return none }
+  }
+
+  change
+}
+
+pub fn Purse.add_likely_change(edit self) {
+  change = @likely_change() else return
+  @coins = List.filled_by(@coins.size, i => {
+    Pile { value: @coins[i].value, count: @coins[i].count + change[i].count }
+  })
+
+  @uncounted_change = 0
+}
+
+pub fn Purse.forget_change(edit self) { @uncounted_change = 0 }
