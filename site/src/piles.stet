@@ -10,8 +10,11 @@ pub type Count = Int where 0 <= it <= max_count
 // Several of one coin, or of one thing to buy.
 pub data Pile { value: Value, count: Count }
 
+// What `worth` means, for claims. Its arithmetic can't overflow.
+pub spec fn sum_of(piles: [Pile]) -> Int { piles.sum(pile => pile.value * pile.count) }
+
 pub fn worth(piles: [Pile]) -> Int {
-  claim result >= 0
+  claim result == sum_of(piles) and result >= 0
 
   piles.sum(pile => pile.value * pile.count)
 }

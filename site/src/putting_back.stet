@@ -1,0 +1,84 @@
+// What she could put back when the basket costs more than she has.
+//
+// A big basket has thousands of ways, which would be no help to her. So there's one for each thing
+// that she might want most: keep that, and then keep whatever else still fits.
+import ./piles { Pile, count_all, is_part_of, sum_of, worth }
+
+// What the basket would cost without the things in `way`.
+spec fn total_after(basket: [Pile], way: [Pile]) -> Int { sum_of(basket) - sum_of(way) }
+
+// The way is enough, and there's nothing in it that she could have kept.
+pub spec fn is_just_enough(way: [Pile], basket: [Pile], money: Int) -> Bool {
+  is_part_of(way, basket) and total_after(basket, way) <= money and every pile in way {
+    pile.count == 0 or total_after(basket, way) + pile.value > money
+  }
+}
+
+// The way leaves her at least one from the pile `at`, if she chose any and has the money for one.
+spec fn keeps_if_affordable(way: [Pile], basket: [Pile], money: Int, at: Int) -> Bool {
+  0 <= at < min(way.size, basket.size)
+    and if basket[at].count > 0 and basket[at].value <= money { way[at].count < basket[at].count }
+}
+
+// Each way says how many of each pile go back. Those with the fewest things come first.
+pub fn ways(basket: [Pile], money: Int) -> List<List<Pile>> {
+  require money >= 0
+  claim every way in result { is_just_enough(way, basket, money) }
+  claim result.is_empty() == (sum_of(basket) <= money)
+
+  // She's never left without a way to keep something that she can afford.
+  claim if sum_of(basket) > money {
+    every i in 0..basket.size {
+      any way in result { keeps_if_affordable(way, basket, money, i) }
+    }
+  }
+
+  if worth(basket) <= money { return [] }
+
+  var found = List<List<Pile>>()
+  for favorite in 0..basket.size {
+    invariant every way in found { is_just_enough(way, basket, money) }
+    invariant every i in 0..favorite {
+      any way in found { keeps_if_affordable(way, basket, money, i) }
+    }
+
+    way = way_to_keep(basket, money, favorite)
+    if not found.has(way) { found.push(way) }
+  }
+
+  found.sort_by(way => (count_all(way), worth(way)))
+  found
+}
+
+// Goes once round the basket from the favorite, keeping all that fits. Each pile comes last for
+// some favorite, so if putting back one kind of thing is enough, that's among the ways.
+fn way_to_keep(basket: [Pile], money: Int, favorite: Int) -> List<Pile> {
+  proved require money >= 0 and 0 <= favorite < basket.size
+  claim is_just_enough(result, basket, money)
+  claim keeps_if_affordable(result, basket, money, favorite)
+
+  var way = basket.list(), spare = money
+  keep_what_fits(edit way, edit spare, favorite, basket.size)
+  keep_what_fits(edit way, edit spare, 0, favorite)
+  way
+}
+
+// Takes things out of the piles in `from..to`, for as long as the spare money pays for them.
+fn keep_what_fits(edit way: List<Pile>, edit spare: Int, from: Int, to: Int) {
+  proved require spare >= 0 and 0 <= from <= to <= way.size
+
+  for at in from..to {
+    invariant is_part_of(way, old way) and 0 <= spare <= old spare
+    invariant sum_of(way) - spare == sum_of(old way) - old spare
+    invariant every i in from..at { way[i].count == 0 or way[i].value > spare }
+    invariant every i in 0..way.size { from <= i < at or way[i] == (old way)[i] }
+    invariant if at > from and (old way)[from].count > 0 and way[from].value <= old spare {
+      way[from].count < (old way)[from].count
+    }
+
+    Pile { value, count } = way[at]
+    kept = if value == 0 { count } else { min(count, spare / value) }
+    way[at].count -= kept
+    spare -= kept * value
+  }
+}
