@@ -1,0 +1,67 @@
+import ./sample
+
+const apple = 0
+const ice_cream = 7
+const comic = 10
+
+fn after(taps: [Tap]) -> Shop {
+  var shop = sample.shop()
+  for tap in taps { shop.tap(tap) }
+  shop
+}
+
+test "she can't go to pay with an empty basket, or one that's too full" {
+  expect after([:go_to_pay]).stage is :choosing
+  expect after([:add(comic), :add(ice_cream), :go_to_pay]).stage is :choosing
+}
+
+test "a way to put back works once, though it's tapped twice" {
+  var shop = after([:add(comic), :add(comic)])
+  way = shop.ways_to_put_back()[0]
+  shop.tap(:put_back(way))
+  shop.tap(:put_back(way))
+  expect shop.shelf.total() == 250
+}
+
+test "paying twice takes the coins once, and going back returns them" {
+  var shop = after([:add(comic), :go_to_pay, :hand_over, :hand_over])
+  expect shop.purse.money() == 150 and shop.shelf.total() == 250
+  shop.tap(:go_back)
+  expect shop == after([:add(comic), :go_to_pay])
+}
+
+test "going back doesn't undo a grown-up's newer count" {
+  var shop = after([:add(comic), :go_to_pay, :hand_over])
+  shop.change_purse(:count(100, 0))
+  shop.tap(:go_back)
+  expect shop.purse.money() == 50 and shop.stage is :choosing
+}
+
+test "a price that turns out too high sends her back to choose, with her basket whole" {
+  var shop = after([:add(apple), :go_to_pay])
+  expect shop.stock(apple, Item { name: "Apple", symbol: :apple, tint: :red, price: 401 })
+  expect shop.stage is :choosing and shop.shelf.total() == 401
+}
+
+test "what she has chosen can't be removed, or turned into something else" {
+  var shop = after([:add(apple)])
+  expect not shop.stock(apple, none)
+  expect not shop.stock(apple, Item { name: "Pear", symbol: :apple, tint: :red, price: 60 })
+  expect not shop.stock(apple, Item { name: "Apple", symbol: :ball, tint: :red, price: 60 })
+  expect not shop.stock(apple, Item { name: "Apple", symbol: :apple, tint: :green, price: 60 })
+  expect shop == after([:add(apple)])
+}
+
+test "every cent is in her purse, due as change or spent, and the trip reads back as it's saved" (
+  taps: List<Tap>,
+) {
+  var shop = after([:add(comic), :add(4), :go_to_pay]), spent = 0
+  for tap in taps {
+    if shop.stage is :paid(_) and tap is :empty_basket { spent += shop.shelf.total() }
+    shop.tap(tap)
+    just_paid = if shop.stage is :paid(_) { shop.shelf.total() } else { 0 }
+    expect shop.purse.money() + shop.purse.uncounted_change + spent + just_paid == 400
+  }
+
+  expect json.try_decode<Shop>(json.encode(shop)) == shop
+}
