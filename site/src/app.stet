@@ -1,5 +1,8 @@
-import ./shelf_view { ShelfView }
+import ./choose_screen { ChooseScreen }
 
 view Page() {
-  <main class="light" style.display="grid" style.height="100dvh"><ShelfView/></main>
+  <div class="app light">
+    <header><h1>"My Picture Shopping Basket"</h1></header>
+    <main><ChooseScreen/></main>
+  </div>
 }

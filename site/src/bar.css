@@ -1,0 +1,31 @@
+.bar {
+  display: grid;
+  grid-template: "figures ." 1.9em "tube spill" clamp(1.9rem, 6vmin, 3.2rem) / minmax(0, 5fr) minmax(0, 1fr);
+  row-gap: 0.2rem;
+  font-size: clamp(0.85rem, 3.4vmin, 1.5rem);
+}
+
+.figures { grid-area: figures; display: grid; grid-template-columns: 1fr auto 1fr; margin: 0; white-space: nowrap }
+.figures > span { display: flex; align-items: center; gap: 0.3em }
+.money { justify-self: end }
+.verdict { padding-inline: 0.7em; border-radius: 1em; color: var(--primary) }
+.over .verdict { background: var(--pale-amber); color: var(--amber) }
+
+.tube {
+  grid-area: tube;
+  display: flex;
+  overflow: hidden;
+  border: 3px solid var(--ink);
+  border-radius: 2rem 0.3rem 0.3rem 2rem;
+  background: var(--paper);
+}
+
+.tube div { flex: none; box-shadow: inset -2px 0 var(--paper); transition: width 0.5s }
+
+.spill {
+  grid-area: spill;
+  margin-block: 3px;
+  border-radius: 0 2rem 2rem 0;
+  background: radial-gradient(circle, #e3a94b 22%, transparent 26%) 0 50% / 0.9rem 0.9rem, #f4cd87;
+  transition: width 0.5s;
+}

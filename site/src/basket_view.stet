@@ -1,0 +1,28 @@
+// Each thing has a spot of its own in the basket, so taking one out never shifts another.
+import icons { Icon }
+import ./picture { Picture }
+import ./trip
+
+pub view BasketView() {
+  <section class="basket" aria-label="My basket" tabindex="-1">
+    <h2>"My basket"</h2>
+    <div class="spots">
+      for at, place in trip.places key at {
+        <div class="spot">
+          if place.chosen > 0 and place.item is some(item) {
+            <button
+              class="plain"
+              aria-label="Take out {item.name}"
+              aria-description="{place.chosen} in the basket"
+              on.click={trip.tap(:take_out(at))}
+            >
+              <Picture symbol={item.symbol} tint={item.tint}/>
+              <span class="minus"><Icon name={icons.minus}/></span>
+              if place.chosen > 1 { <span class="count">"{place.chosen}"</span> }
+            </button>
+          }
+        </div>
+      }
+    </div>
+  </section>
+}
