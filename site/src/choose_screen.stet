@@ -1,11 +1,16 @@
 import ./bar { Bar }
 import ./basket_view { BasketView }
+import ./put_back_choices { PutBackChoices }
 import ./shelf_view { ShelfView }
+import ./trip
 
 pub view ChooseScreen() {
   <div class="choose">
     <div class="top"><Bar/></div>
     <div class="shelf"><ShelfView/></div>
     <BasketView/>
+    <div class="next" tabindex="-1">
+      if trip.total > trip.money { <PutBackChoices/> }
+    </div>
   </div>
 }
