@@ -1,5 +1,6 @@
 import ./bar { Bar }
 import ./basket_view { BasketView }
+import ./my_purse { MyPurse }
 import ./put_back_choices { PutBackChoices }
 import ./shelf_view { ShelfView }
 import ./trip
@@ -10,7 +11,7 @@ pub view ChooseScreen() {
     <div class="shelf"><ShelfView/></div>
     <BasketView/>
     <div class="next" tabindex="-1">
-      if trip.total > trip.money { <PutBackChoices/> }
+      if trip.total > trip.money { <PutBackChoices/> } else { <MyPurse/> }
     </div>
   </div>
 }

@@ -1,0 +1,15 @@
+import ./coins { Coins }
+import ./trip
+
+pub view MyPurse() {
+  <section class="my-purse" aria-label="My purse">
+    <h2>"My purse"</h2>
+    <div class="contents">
+      if trip.money == 0 {
+        <p>"My purse is empty. A grown-up can add money."</p>
+      } else {
+        <Coins currency={trip.currency} piles={trip.now.purse.coins}/>
+      }
+    </div>
+  </section>
+}
