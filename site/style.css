@@ -24,6 +24,14 @@ body { background: var(--cream); color: var(--ink) }
 /* A quick second tap mustn't zoom the page, nor a long one select its words. */
 button { touch-action: manipulation; user-select: none; -webkit-user-select: none }
 
+button.big {
+  flex: none;
+  height: auto;
+  padding: 0.5em 0.9em;
+  font-size: clamp(1.05rem, 3.2vmin, 1.6rem);
+  font-weight: 700;
+}
+
 @media (prefers-reduced-motion: reduce) {
   * { transition: none !important; animation: none !important }
 }

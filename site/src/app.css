@@ -14,3 +14,28 @@
 header { display: flex; align-items: center; justify-content: space-between; gap: 0.5rem }
 h1 { margin: 0; font-size: 1.15rem }
 main { display: grid; grid-template-columns: minmax(0, 1fr); outline: none }
+
+.steps { display: flex; margin: 0; padding: 0; font-size: clamp(0.8rem, 2.4vmin, 1.15rem) }
+
+.steps li {
+  display: flex;
+  align-items: center;
+  gap: 0.3em;
+  margin: 0;
+  padding: 0.3em 0.7em;
+  border-bottom: 3px solid var(--edge);
+  color: var(--muted-foreground);
+  font-weight: 700;
+}
+
+.steps li[aria-current] {
+  border-color: var(--primary);
+  border-radius: 0.6em 0.6em 0 0;
+  background: var(--pale-green);
+  color: var(--primary);
+}
+
+/* A phone has no room for the title, which stays for screen readers. */
+@media (max-width: 47rem) {
+  h1 { position: absolute; clip-path: inset(50%) }
+}

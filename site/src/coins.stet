@@ -4,48 +4,48 @@ import ./money { Currency }
 import ./piles { Pile, Value }
 
 table Metal | color: Literal {
-  copper | "#dda179"
-  silver | "#d9dde0"
-  gold | "#e9cb74"
+  copper    | "#dda179"
+  silver    | "#d9dde0"
+  gold      | "#e9cb74"
 }
 
 type Shape = round | seven_sided | ringed(Metal)
 
 // A coin's width in millimeters, its metal and its shape.
 table design(currency: Currency, value: Value) -> (Int, Metal, Shape) {
-  :dollars | 1 => (19, :copper, :round)
-  :dollars | 5 => (21, :silver, :round)
-  :dollars | 10 => (18, :silver, :round)
-  :dollars | _ => (24, :silver, :round)
-  :pounds | 1 => (20, :copper, :round)
-  :pounds | 2 => (26, :copper, :round)
-  :pounds | 5 => (18, :silver, :round)
-  :pounds | 10 => (24, :silver, :round)
-  :pounds | 20 => (21, :silver, :seven_sided)
-  :pounds | 50 => (27, :silver, :seven_sided)
-  :pounds | 100 => (23, :silver, :ringed(:gold))
-  :pounds | _ => (28, :silver, :ringed(:gold))
-  :euros | 1 => (16, :copper, :round)
-  :euros | 2 => (19, :copper, :round)
-  :euros | 5 => (21, :copper, :round)
-  :euros | 10 => (20, :gold, :round)
-  :euros | 20 => (22, :gold, :round)
-  :euros | 50 => (24, :gold, :round)
-  :euros | 100 => (23, :silver, :ringed(:gold))
-  :euros | _ => (26, :gold, :ringed(:silver))
+  :dollars | 1   => (19, :copper, :round)
+  :dollars | 5   => (21, :silver, :round)
+  :dollars | 10  => (18, :silver, :round)
+  :dollars | _   => (24, :silver, :round)
+  :pounds  | 1   => (20, :copper, :round)
+  :pounds  | 2   => (26, :copper, :round)
+  :pounds  | 5   => (18, :silver, :round)
+  :pounds  | 10  => (24, :silver, :round)
+  :pounds  | 20  => (21, :silver, :seven_sided)
+  :pounds  | 50  => (27, :silver, :seven_sided)
+  :pounds  | 100 => (23, :silver, :ringed(:gold))
+  :pounds  | _   => (28, :silver, :ringed(:gold))
+  :euros   | 1   => (16, :copper, :round)
+  :euros   | 2   => (19, :copper, :round)
+  :euros   | 5   => (21, :copper, :round)
+  :euros   | 10  => (20, :gold, :round)
+  :euros   | 20  => (22, :gold, :round)
+  :euros   | 50  => (24, :gold, :round)
+  :euros   | 100 => (23, :silver, :ringed(:gold))
+  :euros   | _   => (26, :gold, :ringed(:silver))
 }
 
 table note_color(currency: Currency, value: Value) -> Literal {
-  :dollars | 100 => "#cfe0c3"
-  :dollars | 500 => "#dcd3de"
+  :dollars | 100  => "#cfe0c3"
+  :dollars | 500  => "#dcd3de"
   :dollars | 1000 => "#f0dbb4"
-  :dollars | _ => "#bfdccb"
-  :pounds | 500 => "#b4dedb"
-  :pounds | 1000 => "#efc7a0"
-  :pounds | _ => "#d0bfe2"
-  :euros | 500 => "#ccd6cc"
-  :euros | 1000 => "#efb9b2"
-  :euros | _ => "#b5cdea"
+  :dollars | _    => "#bfdccb"
+  :pounds  | 500  => "#b4dedb"
+  :pounds  | 1000 => "#efc7a0"
+  :pounds  | _    => "#d0bfe2"
+  :euros   | 500  => "#ccd6cc"
+  :euros   | 1000 => "#efb9b2"
+  :euros   | _    => "#b5cdea"
 }
 
 // The CSS variable --mm says how large a millimeter is drawn.
@@ -60,7 +60,13 @@ pub view Coin(currency: Currency, value: Value) {
     </svg>
   } else {
     (width, metal, shape) = design(currency, value)
-    <svg class="coin" viewBox="0 0 100 100" role="img" aria-label={currency.coin_name(value)} style.--width="{width}">
+    <svg
+      class="coin"
+      viewBox="0 0 100 100"
+      role="img"
+      aria-label={currency.coin_name(value)}
+      style.--width="{width}"
+    >
       <Blank metal={metal} shape={shape}/>
       <text x="50" y="62" font-size="34">{currency.face(value)}</text>
     </svg>
@@ -74,7 +80,13 @@ view Blank(metal: Metal, shape: Shape) {
     :ringed(ring) => <circle cx="50" cy="50" r="48" fill={ring.color}/>
   }
   if shape is not :seven_sided {
-    <circle class="rim" cx="50" cy="50" r={if shape is :round { 40 } else { 33 }} fill={metal.color}/>
+    <circle
+      class="rim"
+      cx="50"
+      cy="50"
+      r={if shape is :round { 40 } else { 33 }}
+      fill={metal.color}
+    />
   }
 }
 

@@ -1,4 +1,4 @@
-import test_tabs { BrowserTab, css, open_tab }
+import test_tabs { BrowserTab, css, open_tab, wait }
 
 // Opens the sample shop, where she has $4.00, and taps these things.
 pub fn shopping_for(names: [Str]) -> BrowserTab {
@@ -9,3 +9,12 @@ pub fn shopping_for(names: [Str]) -> BrowserTab {
 
 // The basket's cost, what's left or over, and her money.
 pub fn figures(tab: BrowserTab) -> List<Text> { tab.texts(css(".bar b, .bar .verdict")) }
+
+// Taps something that changes the screen, and pauses as a person would.
+pub fn move_on(tab: BrowserTab, label: Str) {
+  tab.click(label)
+  wait(1s)
+}
+
+// What's written on each coin in a part of the page.
+pub fn faces(tab: BrowserTab, part: Str) -> Text { tab.texts(css("{part} .coin text")).join(" ") }

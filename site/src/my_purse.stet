@@ -1,3 +1,4 @@
+import icons { Icon }
 import ./coins { Coins }
 import ./trip
 
@@ -11,5 +12,8 @@ pub view MyPurse() {
         <Coins currency={trip.currency} piles={trip.now.purse.coins}/>
       }
     </div>
+    <button class="primary big" disabled={trip.total == 0} on.click={trip.move_on(:go_to_pay)}>
+      <Icon name={icons.hand_coins}/>"Go and pay"
+    </button>
   </section>
 }

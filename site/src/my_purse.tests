@@ -1,8 +1,18 @@
-import test_tabs { css }
-import ./helpers { shopping_for }
+import test_tabs
+import ./helpers { faces, shopping_for }
 
-test "her purse shows every coin that she has, largest first" with test_tabs {
+with test_tabs
+
+test "her purse shows every coin that she has, largest first" {
   tab = shopping_for([])
-  faces = tab.texts(css(".my-purse .coin text")).join(" ")
-  expect faces == "$1 $1 $1 25¢ 25¢ 10¢ 10¢ 10¢ 5¢ 5¢ 5¢ 1¢ 1¢ 1¢ 1¢ 1¢"
+  expect faces(tab, ".my-purse") == "$1 $1 $1 25¢ 25¢ 10¢ 10¢ 10¢ 5¢ 5¢ 5¢ 1¢ 1¢ 1¢ 1¢ 1¢"
+}
+
+test "she can go and pay only for a basket that has something in it, and fits" {
+  tab = shopping_for([])
+  expect tab.is_disabled("Go and pay")
+  for name in ["Comic", "Ball"] { tab.click("Add {name}") }
+  expect not tab.is_disabled("Go and pay")
+  tab.click("Add Lollipop")
+  expect not tab.is_visible("Go and pay")
 }

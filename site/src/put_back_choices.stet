@@ -1,17 +1,7 @@
 import icons { Icon }
-import ./item { Item }
 import ./picture { Picture }
 import ./piles { Pile }
 import ./trip
-
-fn things_in(way: [Pile]) -> List<(Item, Int)> {
-  var things = List<(Item, Int)>()
-  for at, pile in way {
-    if pile.count > 0 and trip.places[at].item is some(item) { things.push((item, pile.count)) }
-  }
-
-  things
-}
 
 pub view PutBackChoices() {
   <section class="put-back" aria-labelledby="put-back-title">
@@ -23,7 +13,7 @@ pub view PutBackChoices() {
 }
 
 view Way(way: List<Pile>) {
-  live things = things_in(way)
+  live things = trip.now.shelf.things_in(way)
   live words = @things.map(((item, count)) => "{count} {item.name}").join(" and ")
 
   <button class="plain way" aria-label="Put back {@words}" on.click={trip.move_on(:put_back(way))}>

@@ -28,6 +28,16 @@ pub fn Shelf.basket(self) -> List<Pile> { @places.map(place => place.pile()) }
 
 pub fn Shelf.total(self) -> Int { worth(@basket()) }
 
+// The things in the basket, or in a part of it, and how many there are of each.
+pub fn Shelf.things_in(self, part: [Pile]) -> List<(Item, Int)> {
+  var things = List<(Item, Int)>()
+  for at, pile in part {
+    if pile.count > 0 and @places[at].item is some(item) { things.push((item, pile.count)) }
+  }
+
+  things
+}
+
 pub fn Shelf.add_one(edit self, at: Position) {
   if @places[at].item is not none and @places[at].chosen < max_chosen { @places[at].chosen += 1 }
 }

@@ -10,18 +10,23 @@ live saved = storage.slot("picture-basket", sample.shop(), area: :unsent)
 pub live now = @saved.value
 pub live places = @now.shelf.places
 pub live currency = @now.purse.currency
+pub live things = @now.shelf.things_in(@now.shelf.basket())
 pub live total = @now.shelf.total()
 pub live money = @now.purse.money()
 
 pub fn tap(what: Tap) {
-  if not move_on.running { @saved.change(it => it.tap(what)) }
+  if settle.running { settle() } else { @saved.change(it => it.tap(what)) }
 }
 
-// For a tap that changes what's under her finger. Others are ignored for a moment, so that the
-// second half of a double tap can't land on something that she hasn't seen yet.
-pub action move_on(what: Tap) {
-  skip if running
+// For a tap that changes what's under her finger. Others are ignored until she pauses, so that a
+// run of taps can't land on something that she hasn't seen yet.
+pub fn move_on(what: Tap) {
+  tap(what)
+  settle()
+}
 
-  @saved.change(it => it.tap(what))
+action settle() {
+  restart if running
+
   await sleep(settling_time)
 }

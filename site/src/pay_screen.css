@@ -1,0 +1,46 @@
+.pay, .done, .money { display: grid; grid-template-columns: minmax(0, 1fr); gap: var(--gutter) }
+.pay, .done { grid-template-rows: 1fr auto auto }
+.money { grid-template-rows: 1fr auto }
+
+section {
+  display: flex;
+  flex-direction: column;
+  gap: var(--gutter);
+  padding: calc(var(--gutter) * 1.3);
+  border-radius: 1.1rem;
+}
+
+h2 { display: flex; align-items: center; gap: 0.4em; margin: 0; font-size: clamp(1.05rem, 3.2vmin, 1.6rem) }
+footer { display: flex; grid-column: 1 / -1; justify-content: space-between; gap: var(--gutter) }
+
+.give { --mm: clamp(2.6px, 0.52vmin, 4.6px); background: var(--pale-green) }
+.give h2, .show h2, .mine h2 { color: var(--primary) }
+.tray { margin-block: auto }
+.show { border: 2px solid var(--edge); background: white }
+
+.change { --mm: clamp(1.8px, 0.33vmin, 3px); background: #efe4cf }
+.change p { margin: 0; text-align: center }
+
+.mine {
+  --picture-size: clamp(5rem, 18vmin, 10rem);
+  align-items: center;
+  justify-content: space-evenly;
+  background: var(--pale-green);
+}
+
+.mine h2 { font-size: clamp(1.3rem, 5vmin, 2.4rem) }
+.mine ul { display: flex; flex-wrap: wrap; justify-content: center; gap: var(--gutter); margin: 0; padding: 0 }
+
+.mine li {
+  display: grid;
+  justify-items: center;
+  margin: 0;
+  padding: var(--gutter);
+  border-radius: 1.1rem;
+  background: var(--paper);
+  font-weight: 700;
+}
+
+@media (orientation: landscape) {
+  .pay { grid-template: 1fr auto / repeat(2, minmax(0, 1fr)) }
+}

@@ -1,0 +1,55 @@
+import test_tabs { css, wait }
+import ./helpers { faces, figures, move_on, shopping_for }
+
+with test_tabs
+
+test "she's shown the coins to give, and a request that lists her things" {
+  tab = shopping_for(["Chips", "Apple", "Apple"])
+  move_on(tab, "Go and pay")
+  tab.reload()
+  expect tab.texts(css("[aria-current]")) == ["Pay"]
+  expect faces(tab, ".give") == "$1 $1 10¢ 5¢ 1¢ 1¢ 1¢ 1¢"
+  expect tab.texts(css(".money h2")) == ["I give $2.19", "Just right. No change."]
+  expect tab.texts(css(".request li b, .request li span"))
+    == ["2 × Apple", "$1.20", "1 × Chips", "$0.99"]
+  expect tab.texts(css(".sums p"))
+    == ["It comes to $2.19.", "I am giving you $2.19.", "I need no change."]
+}
+
+test "a second trip uses only the coins that are left, and states the change" {
+  tab = shopping_for(["Chips"])
+  for label in ["Go and pay", "I paid", "Empty my basket"] { move_on(tab, label) }
+  expect figures(tab) == ["$0.00", "$3.01 left", "$3.01"]
+
+  tab.click("Add Apple")
+  move_on(tab, "Go and pay")
+  expect faces(tab, ".give") == "$1" and faces(tab, ".change") == "25¢ 10¢ 5¢"
+  expect tab.texts(css(".money h2")) == ["I give $1.00", "I get back $0.40"]
+  expect tab.texts(css(".sums p"))
+    == ["It comes to $0.60.", "I am giving you $1.00.", "My change is $0.40."]
+
+  move_on(tab, "I paid")
+  expect tab.texts(css(".mine li")) == ["1 × Apple"] and tab.is_visible("I get back $0.40")
+  move_on(tab, "Empty my basket")
+  expect faces(tab, ".my-purse") == "$1 $1 1¢"
+}
+
+test "going all the way back leaves her basket and her money as they were" {
+  tab = shopping_for(["Comic"])
+  for label in ["Go and pay", "I paid", "Not paid yet", "Back"] { move_on(tab, label) }
+  expect figures(tab) == ["$2.50", "$1.50 left", "$4.00"]
+}
+
+test "a run of quick taps doesn't carry her past a screen" {
+  tab = shopping_for(["Comic"])
+  tab.click("Go and pay")
+  for _ in 0..5 {
+    wait(300ms)
+    tab.click("I paid")
+  }
+
+  wait(1s)
+  tab.click("Back")
+  tab.click("Take out Comic")
+  expect figures(tab) == ["$2.50", "$1.50 left", "$4.00"]
+}
