@@ -1,12 +1,26 @@
 import icons { Icon }
 import ./choose_screen { ChooseScreen }
 import ./pay_screen { DoneScreen, PayScreen }
+import ./setup_screen { Gate, SetupScreen }
 import ./trip
 
+type Side = hers | at_gate | setup
+
 view Page() {
+  var side = Side.hers
+
   <div class="app light">
-    <header><h1>"My Picture Shopping Basket"</h1><Steps/></header>
-    <main tabindex="-1"><HerScreen/></main>
+    <header>
+      <h1>"My Picture Shopping Basket"</h1>
+      if @side is :setup {
+        <button class="primary" on.click={@side = :hers}><Icon name={icons.shopping_basket}/>"Back to shopping"</button>
+      } else {
+        <Steps/>
+        <button class="ghost" on.click={@side = :at_gate}>"Set up"</button>
+      }
+    </header>
+    <main tabindex="-1">if @side is :setup { <SetupScreen/> } else { <HerScreen/> }</main>
+    if @side is :at_gate { <Gate on.pass={@side = :setup} on.close={@side = :hers}/> }
   </div>
 }
 

@@ -1,6 +1,8 @@
 // The trip as it stands. It's saved at every change, so a reload never costs her the basket.
 import storage
+import ./item { Item }
 import ./sample
+import ./shelf { Position }
 import ./shop { Tap }
 
 const settling_time = 600ms
@@ -30,3 +32,6 @@ action settle() {
 
   await sleep(settling_time)
 }
+
+// Returns false if it's refused because the thing is in her basket.
+pub fn stock(at: Position, item: Item?) -> Bool { @saved.change(it => it.stock(at, item)) }

@@ -1,0 +1,64 @@
+// The grown-ups' side of the page.
+import icons { Icon }
+import widgets/dialog
+import ./item_editor { ItemEditor }
+import ./shelf { Position }
+import ./shelf_view { Shelves, Tile }
+import ./trip
+
+pub view SetupScreen() {
+  <div class="setup">
+    <section>
+      <h2>"Her shelf"</h2>
+      <p>"Tap a place to change it. Give the price that the cashier will ask, with any tax."</p>
+      <ShelfEditor/>
+    </section>
+  </div>
+}
+
+view ShelfEditor() {
+  var editing: Position? = none
+
+  <div class="shelf">
+    <Shelves>
+      for at, place in trip.places key at {
+        if place.item is some(item) {
+          <Tile
+            item={item}
+            chosen={place.chosen}
+            aria-label="Change {item.name}"
+            on.click={@editing = at}
+          />
+        } else {
+          <button class="plain vacant" aria-label="Fill place {at + 1}" on.click={@editing = at}>
+            <Icon name={icons.plus}/>
+          </button>
+        }
+      }
+    </Shelves>
+  </div>
+  if @editing is some(at) {
+    <ItemEditor position={at} original={trip.places[at].item} on.close={@editing = none}/>
+  }
+}
+
+// This keeps a stray tap out of the setup. It isn't meant to be a lock.
+pub view Gate(on.pass, on.close) {
+  var answer = ""
+
+  <dialog.Dialog aria-labelledby="gate-title" on.close={on.close()}>
+    <form on.submit={on.pass()}>
+      <h2 id="gate-title">"For grown-ups"</h2>
+      <p>"Set up her shelf and her purse. This question keeps stray taps out."</p>
+      <label>
+        "What is 6 × 7?" <input inputmode="numeric" autocomplete="off" value={edit @answer}/>
+      </label>
+      <footer>
+        <button type="button" on.click={on.close()}>
+          <Icon name={icons.arrow_left}/>"Go back"
+        </button>
+        <button class="primary" disabled={@answer.trim() != "42"}>"Open"</button>
+      </footer>
+    </form>
+  </dialog.Dialog>
+}

@@ -1,0 +1,66 @@
+import test_tabs { css }
+import ./helpers { figures, open_setup, shopping_for }
+
+with test_tabs
+
+test "a wrong answer doesn't open the setup" {
+  tab = shopping_for([])
+  tab.click("Set up")
+  tab.type("What is 6 × 7?", "4")
+  tab.press("enter")
+  expect tab.is_disabled("Open")
+  tab.click("Go back")
+  expect tab.is_visible("Add Apple")
+}
+
+test "a cleared place stays as a gap, which a new thing can fill" {
+  tab = shopping_for([])
+  open_setup(tab)
+  for label in ["Change Banana", "Take off the shelf", "Back to shopping"] { tab.click(label) }
+  expect tab.count(css(".tile")) == 11 and tab.texts(css(".place:nth-child(3) .name")) == ["Juice"]
+
+  open_setup(tab)
+  tab.click("Fill place 2")
+  tab.click("Picture: Donut")
+  expect tab.value("Name") == "Donut"
+  tab.type("Name", " Blue car ")
+  tab.click("Picture: Toy car")
+  tab.click("Color: Blue")
+  tab.type("Price ($)", "1.5")
+  for label in ["Save", "Back to shopping", "Add Blue car"] { tab.click(label) }
+  expect figures(tab)[0] == "$1.50"
+  expect tab.attribute(css(".place:nth-child(2) .picture"), "data-symbol") == "car"
+  expect tab.attribute(css(".place:nth-child(2) .picture"), "style") == "color: rgb(120, 176, 220);"
+}
+
+test "a bad price isn't saved, and neither is a form that's abandoned" {
+  tab = shopping_for([])
+  open_setup(tab)
+  tab.click("Change Apple")
+  tab.type("Name", "Pear")
+  tab.type("Price ($)", each("", "0", "-1", "100", "cheap", "0.605"))
+  tab.click("Save")
+  tab.click("Cancel")
+  tab.click("Change Apple")
+  expect tab.value("Name") == "Apple" and tab.value("Price ($)") == "0.60"
+}
+
+test "a thing needs a name" {
+  tab = shopping_for([])
+  open_setup(tab)
+  tab.click("Change Apple")
+  tab.type("Name", "  ")
+  tab.click("Save")
+  expect tab.is_visible("Give it a name, for the cashier to read.")
+}
+
+test "only the price can change on something that she has chosen" {
+  tab = shopping_for(["Comic"])
+  open_setup(tab)
+  tab.click("Change Comic")
+  expect tab.is_disabled("Name") and not tab.is_visible("Take off the shelf")
+  tab.type("Price ($)", "4.01")
+  tab.click("Save")
+  tab.click("Back to shopping")
+  expect figures(tab) == ["$4.01", "$0.01 too much", "$4.00"] and tab.is_visible("Put back 1 Comic")
+}
