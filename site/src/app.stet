@@ -13,14 +13,22 @@ view Page() {
     <header>
       <h1>"My Picture Shopping Basket"</h1>
       if @side is :setup {
-        <button class="primary" on.click={@side = :hers}><Icon name={icons.shopping_basket}/>"Back to shopping"</button>
+        <button class="primary" on.click={@side = :hers}>
+          <Icon name={icons.shopping_basket}/>"Back to shopping"
+        </button>
       } else {
         <Steps/>
-        <button class="ghost" on.click={@side = :at_gate}>"Set up"</button>
+        <button class="small" on.click={@side = :at_gate}>
+          if trip.now.purse.uncounted_change > 0 { "Add change" } else { "Set up" }
+        </button>
       }
     </header>
-    <main tabindex="-1">if @side is :setup { <SetupScreen/> } else { <HerScreen/> }</main>
-    if @side is :at_gate { <Gate on.pass={@side = :setup} on.close={@side = :hers}/> }
+    <main tabindex="-1">
+      if @side is :setup { <SetupScreen/> } else { <HerScreen/> }
+    </main>
+    if @side is :at_gate {
+      <Gate on.pass={@side = :setup} on.close={@side = :hers}/>
+    }
   </div>
 }
 

@@ -19,8 +19,8 @@ pub fn move_on(tab: BrowserTab, label: Str) {
 // What's written on each coin in a part of the page.
 pub fn faces(tab: BrowserTab, part: Str) -> Text { tab.texts(css("{part} .coin text")).join(" ") }
 
-pub fn open_setup(tab: BrowserTab) {
-  tab.click("Set up")
+pub fn open_setup(tab: BrowserTab, button: Str = "Set up") {
+  tab.click(button)
   tab.type("What is 6 × 7?", "42")
   tab.click("Open")
 }

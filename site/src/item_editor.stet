@@ -35,23 +35,39 @@ pub view ItemEditor(position: Position, original: Item?, on.close) {
   }
 
   fn stock(replacement: Item?) {
-    if trip.stock(position, replacement) { on.close() } else { @problem = "She has just chosen this, so it wasn't changed." }
+    if trip.stock(position, replacement) {
+      on.close()
+    } else {
+      @problem = "She has just chosen this, so it wasn't changed."
+    }
   }
 
   <dialog.AlertDialog class="editor" aria-labelledby="editor-title" on.close={on.close()}>
     <form on.submit={save()}>
-      <h2 id="editor-title">if original is some(it) { "Change {it.name}" } else { "Add something" }</h2>
-      if @is_hers { <p class="alert">"This is in her basket, so only its price can change."</p> }
+      <h2 id="editor-title">
+        if original is some(it) { "Change {it.name}" } else { "Add something" }
+      </h2>
+      if @is_hers {
+        <p class="alert">"This is in her basket, so only its price can change."</p>
+      }
       <div class="fields">
         <Picture symbol={@symbol} tint={@tint}/>
-        <label>"Name" <input maxlength={max_name_length} disabled={@is_hers} value={edit @name}/></label>
-        <label>"Price ({trip.currency.sign})" <input inputmode="decimal" value={edit @amount}/></label>
+        <label>
+          "Name" <input maxlength={max_name_length} disabled={@is_hers} value={edit @name}/>
+        </label>
+        <label>
+          "Price ({trip.currency.sign})" <input inputmode="decimal" value={edit @amount}/>
+        </label>
       </div>
-      if not @is_hers { <Choices symbol={@symbol} tint={edit @tint} on.pick={pick(value)}/> }
+      if not @is_hers {
+        <Choices symbol={@symbol} tint={edit @tint} on.pick={pick(value)}/>
+      }
       if not @problem.is_empty() { <p class="alert danger" role="alert">{@problem}</p> }
       <footer>
         if original is not none and not @is_hers {
-          <button type="button" class="ghost clear" on.click={stock(none)}>"Take off the shelf"</button>
+          <button type="button" class="ghost clear" on.click={stock(none)}>
+            "Take off the shelf"
+          </button>
         }
         <button type="button" on.click={on.close()}>"Cancel"</button>
         <button class="primary">"Save"</button>
@@ -63,14 +79,26 @@ pub view ItemEditor(position: Position, original: Item?, on.close) {
 view Choices(symbol: Symbol, edit tint: Tint, on.pick: Symbol) {
   <div class="choices symbols" role="group" aria-label="Picture">
     for choice in Symbol.all {
-      <button type="button" class="plain" aria-label="Picture: {choice.title}" aria-pressed={choice == symbol} on.click={on.pick(choice)}>
+      <button
+        type="button"
+        class="plain"
+        aria-label="Picture: {choice.title}"
+        aria-pressed={choice == symbol}
+        on.click={on.pick(choice)}
+      >
         <Picture symbol={choice} tint={if choice == symbol { @tint } else { choice.usual_tint }}/>
       </button>
     }
   </div>
   <div class="choices" role="group" aria-label="Color">
     for choice in Tint.all {
-      <button type="button" class="plain" aria-label="Color: {choice.title}" aria-pressed={choice == @tint} on.click={@tint = choice}>
+      <button
+        type="button"
+        class="plain"
+        aria-label="Color: {choice.title}"
+        aria-pressed={choice == @tint}
+        on.click={@tint = choice}
+      >
         <span class="swatch" style.background-color={choice.color}></span>
       </button>
     }

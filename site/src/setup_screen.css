@@ -23,3 +23,7 @@ section > p { margin: -0.7rem 0 0; color: var(--muted-foreground) }
   border-radius: 0.8rem;
   font-size: 1.6rem;
 }
+
+@media (min-width: 56rem) {
+  .setup { grid-template-columns: repeat(2, minmax(0, 1fr)) }
+}

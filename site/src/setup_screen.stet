@@ -2,6 +2,7 @@
 import icons { Icon }
 import widgets/dialog
 import ./item_editor { ItemEditor }
+import ./purse_editor { PurseEditor }
 import ./shelf { Position }
 import ./shelf_view { Shelves, Tile }
 import ./trip
@@ -12,6 +13,11 @@ pub view SetupScreen() {
       <h2>"Her shelf"</h2>
       <p>"Tap a place to change it. Give the price that the cashier will ask, with any tax."</p>
       <ShelfEditor/>
+    </section>
+    <section>
+      <h2>"Her purse"</h2>
+      <p>"Count what's really in it. She'll only be asked for these coins."</p>
+      <PurseEditor/>
     </section>
   </div>
 }

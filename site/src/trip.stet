@@ -3,7 +3,7 @@ import storage
 import ./item { Item }
 import ./sample
 import ./shelf { Position }
-import ./shop { Tap }
+import ./shop { PurseChange, Tap }
 
 const settling_time = 600ms
 
@@ -35,3 +35,5 @@ action settle() {
 
 // Returns false if it's refused because the thing is in her basket.
 pub fn stock(at: Position, item: Item?) -> Bool { @saved.change(it => it.stock(at, item)) }
+
+pub fn change_purse(change: PurseChange) { @saved.change(it => it.change_purse(change)) }

@@ -1,0 +1,86 @@
+// Where a grown-up counts the coins in her purse.
+import icons { Icon }
+import widgets/dialog
+import ./coins { Coin, Coins }
+import ./money { Currency }
+import ./piles { Count, Pile, max_count }
+import ./trip
+
+pub view PurseEditor() {
+  live purse = trip.now.purse
+
+  if @purse.uncounted_change > 0 { <ChangeQuestion/> }
+
+  // The counts wait for that answer, or the same change could be counted in twice.
+  <fieldset disabled={@purse.uncounted_change > 0} aria-label="Coins and notes">
+    for pile in @purse.coins key pile.value { <Counter pile={pile}/> }
+  </fieldset>
+  <div class="summary">
+    <select aria-label="Currency" value={trip.currency} on.change={switch_currency(value)}>
+      for currency in Currency.all { <option value={currency.name}>{currency.title}</option> }
+    </select>
+    <b role="status">"She has {trip.currency.write(trip.money)}"</b>
+  </div>
+  <dialog.ConfirmDialog/>
+}
+
+action switch_currency(currency: Currency) {
+  skip if running
+
+  detail =
+    "You'll count her purse again from nothing. Prices keep their numbers, so check those too."
+  if await dialog.confirm("Switch to {currency.title}?", detail: detail, accept: "Switch") {
+    trip.change_purse(:currency(currency))
+  }
+}
+
+view Counter(pile: Pile) {
+  live name = trip.currency.coin_name(pile.value)
+
+  fn set_count(number: Int) {
+    if Count.of(number) is some(count) { trip.change_purse(:count(pile.value, count)) }
+  }
+
+  <div class="counter" class.unused={pile.count == 0}>
+    <Coin currency={trip.currency} value={pile.value}/>
+    <div class="stepper">
+      <button
+        class="icon"
+        aria-label="One fewer {@name}"
+        disabled={pile.count == 0}
+        on.click={set_count(pile.count - 1)}
+      >
+        <Icon name={icons.minus}/>
+      </button>
+      <input
+        inputmode="numeric"
+        aria-label="Number of {@name}s"
+        value={pile.count}
+        on.change={set_count(value)}
+      />
+      <button
+        class="icon"
+        aria-label="One more {@name}"
+        disabled={pile.count == max_count}
+        on.click={set_count(pile.count + 1)}
+      >
+        <Icon name={icons.plus}/>
+      </button>
+    </div>
+  </div>
+}
+
+view ChangeQuestion() {
+  <div class="question">
+    <b>
+      "She was due {trip.currency.write(trip.now.purse.uncounted_change)} in change. What did she get?"
+    </b>
+    if trip.now.purse.likely_change() is some(likely) {
+      <Coins currency={trip.currency} piles={likely}/>
+      <button class="primary" on.click={trip.change_purse(:add_change)}>
+        "Add these to her purse"
+      </button>
+    }
+    <button on.click={trip.change_purse(:forget_change)}>"I'll count it myself"</button>
+  </div>
+}

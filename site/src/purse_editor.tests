@@ -1,0 +1,67 @@
+import test_tabs { BrowserTab, css }
+import ./helpers { faces, figures, move_on, open_setup, shopping_for }
+
+with test_tabs
+
+test "counting less money overflows her basket, and takes nothing out of it" {
+  tab = shopping_for(["Comic", "Apple"])
+  move_on(tab, "Go and pay")
+  open_setup(tab)
+  tab.click("One more 25¢ coin")
+  tab.click("One fewer 1¢ coin")
+  tab.type("Number of $1 bills", "1")
+  tab.click("Back to shopping")
+  expect figures(tab) == ["$3.10", "$0.86 too much", "$2.24"]
+}
+
+test "a count that makes no sense isn't taken" {
+  tab = shopping_for([])
+  open_setup(tab)
+  for count in ["-1", "100", "two", "1.5"] {
+    tab.type("Number of $1 bills", count)
+    tab.press("tab")
+    expect tab.is_visible("She has $4.00")
+  }
+}
+
+test "the currency changes only after a yes, and her basket stays" {
+  tab = shopping_for(["Juice"])
+  open_setup(tab)
+  tab.type("Currency", "British pounds")
+  tab.click("Cancel")
+  expect tab.is_visible("She has $4.00") and tab.value("Currency") == "dollars"
+
+  tab.type("Currency", "British pounds")
+  for label in ["Switch", "One more £2 coin", "Back to shopping", "Go and pay"] { tab.click(label) }
+  expect faces(tab, ".give") == "£2" and faces(tab, ".change") == "50p 20p 5p"
+  expect tab.is_visible("My change is £0.75.")
+}
+
+// She has $3.95 and no pennies, and buys chips with a dollar.
+fn due_one_cent() -> BrowserTab {
+  tab = shopping_for(["Chips"])
+  open_setup(tab)
+  tab.type("Number of 1¢ coins", "0")
+  for label in ["Back to shopping", "Go and pay", "I paid", "Empty my basket"] {
+    move_on(tab, label)
+  }
+
+  open_setup(tab, button: "Add change")
+  tab
+}
+
+test "change joins her purse when a grown-up says that she got those coins" {
+  tab = due_one_cent()
+  expect tab.is_visible("She was due $0.01 in change. What did she get?")
+  expect faces(tab, ".question") == "1¢" and tab.is_visible("She has $2.95")
+  expect tab.is_disabled("One more 1¢ coin")
+  tab.click("Add these to her purse")
+  expect tab.is_visible("She has $2.96") and tab.count(css(".question")) == 0
+}
+
+test "a grown-up can count the change by hand instead" {
+  tab = due_one_cent()
+  tab.click("I'll count it myself")
+  tab.click("One more 5¢ coin")
+  expect tab.is_visible("She has $3.00")
+}
