@@ -3,6 +3,9 @@ import ./choose_screen { ChooseScreen }
 import ./pay_screen { DoneScreen, PayScreen }
 import ./setup_screen { Gate, SetupScreen }
 import ./trip
+import ./voice { BrowserVoice, Voice }
+
+with Voice = BrowserVoice {}
 
 type Side = hers | at_gate | setup
 

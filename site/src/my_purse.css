@@ -12,6 +12,6 @@ h2 { margin: 0; color: var(--primary); font-size: clamp(0.95rem, 2.8vmin, 1.35re
 p { margin: 0; text-align: center }
 .contents { display: grid; flex: 1; align-content: safe center; min-height: 0; overflow-y: auto }
 
-@container (max-height: 12rem) {
+@media (max-height: 40rem), (max-width: 30rem) {
   h2 { display: none }
 }

@@ -14,3 +14,4 @@ p, ul, li { margin: 0; padding: 0 }
 ul { padding-block: 0.35em; border-block: 2px dashed var(--edge) }
 li { display: flex; align-items: center; gap: 0.5em }
 li span { margin-left: auto; white-space: nowrap }
+button { margin-top: auto }

@@ -1,4 +1,6 @@
 // The written request that she shows the cashier.
+import icons { Icon }
+import ./her_words
 import ./paying { Payment }
 import ./picture { Picture }
 import ./piles { worth }
@@ -17,9 +19,14 @@ fn sums(payment: Payment) -> List<Text> {
   ]
 }
 
+fn spoken(payment: Payment) -> Text {
+  things = trip.things.map(((item, count)) => "{count} {item.name}").join(", ")
+  "I would like to buy {things}, please. {sums(payment).join(" ")} Thank you."
+}
+
 pub view Request(payment: Payment) {
   <article class="request">
-    <p class="greeting">"Hello. I don't use speech, so please read this."</p>
+    if not her_words.greeting.is_blank() { <p class="greeting">{her_words.greeting}</p> }
     <p class="ask">"I would like to buy these, please."</p>
     <ul>
       for i, (item, count) in trip.things key i {
@@ -35,4 +42,9 @@ pub view Request(payment: Payment) {
     </div>
     <p class="ask">"Thank you."</p>
   </article>
+  if her_words.is_spoken {
+    <button class="big" on.click={her_words.say_aloud(spoken(payment))}>
+      <Icon name={icons.volume_2}/>"Say it for me"
+    </button>
+  }
 }

@@ -12,6 +12,7 @@ section {
 
 section > h2 { margin: 0; font-size: 1.3rem }
 section > p { margin: -0.7rem 0 0; color: var(--muted-foreground) }
+.words { grid-column: 1 / -1 }
 .shelf { display: grid; height: clamp(19rem, 36vw, 27rem) }
 
 .vacant {

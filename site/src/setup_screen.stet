@@ -1,6 +1,7 @@
 // The grown-ups' side of the page.
 import icons { Icon }
 import widgets/dialog
+import ./her_words
 import ./item_editor { ItemEditor }
 import ./purse_editor { PurseEditor }
 import ./shelf { Position }
@@ -19,6 +20,7 @@ pub view SetupScreen() {
       <p>"Count what's really in it. She'll only be asked for these coins."</p>
       <PurseEditor/>
     </section>
+    <section class="words"><h2>"Her words"</h2><WordsEditor/></section>
   </div>
 }
 
@@ -46,6 +48,26 @@ view ShelfEditor() {
   if @editing is some(at) {
     <ItemEditor position={at} original={trip.places[at].item} on.close={@editing = none}/>
   }
+}
+
+view WordsEditor() {
+  <label>
+    "What the cashier reads first"
+    <textarea
+      maxlength="200"
+      value={her_words.greeting}
+      on.input={her_words.set_greeting(value)}
+    ></textarea>
+  </label>
+  <label>
+    <input
+      type="checkbox"
+      role="switch"
+      checked={her_words.is_spoken}
+      on.change={her_words.set_spoken(checked)}
+    />
+    "Say her choices aloud"
+  </label>
 }
 
 // This keeps a stray tap out of the setup. It isn't meant to be a lock.

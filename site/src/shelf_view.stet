@@ -1,6 +1,15 @@
+import ./her_words
 import ./item { Item }
 import ./picture { Picture }
+import ./shelf { Position }
 import ./trip
+
+// The name is said only if the tap was taken, so that what she hears is what happened.
+fn choose(at: Position, name: Str) {
+  total_before = trip.total
+  trip.tap(:add(at))
+  if trip.total > total_before { her_words.say_aloud(name) }
+}
 
 pub view ShelfView() {
   <Shelves>
@@ -11,7 +20,7 @@ pub view ShelfView() {
           chosen={place.chosen}
           aria-label="Add {item.name}"
           aria-description={trip.currency.write(item.price)}
-          on.click={trip.tap(:add(at))}
+          on.click={choose(at, item.name)}
         />
       } else {
         <div class="place"></div>

@@ -1,0 +1,45 @@
+import test_tabs { css }
+import ./helpers { move_on, open_setup, shopping_for }
+
+type FakeVoice {}
+
+FakeVoice is Voice {
+  fn say(self, _words: Str) {}
+}
+
+with test_tabs, Voice = FakeVoice {}
+
+test "the page is silent unless a grown-up turns its voice on" {
+  tab = shopping_for(["Apple"])
+  move_on(tab, "Go and pay")
+  expect Voice.say.calls.is_empty() and not tab.is_visible("Say it for me")
+}
+
+test "with its voice on, it names what she taps, and reads out her request" {
+  tab = shopping_for([])
+  open_setup(tab)
+  for label in [
+    "Say her choices aloud",
+    "Back to shopping",
+    "Add Milk",
+    "Go and pay",
+    "Say it for me",
+  ] {
+    move_on(tab, label)
+  }
+
+  expect Voice.say.calls.map(call => call.args.words) == [
+    "Milk",
+    "I would like to buy 1 Milk, please. It comes to $1.10. I am giving you $1.10. "
+      + "I need no change. Thank you.",
+  ]
+}
+
+test "the cashier reads the greeting that a grown-up wrote" {
+  tab = shopping_for(["Apple"])
+  open_setup(tab)
+  tab.type("What the cashier reads first", "Hi, I'm Mia.")
+  tab.reload()
+  move_on(tab, "Go and pay")
+  expect tab.texts(css(".greeting")) == ["Hi, I'm Mia."]
+}
