@@ -12,6 +12,7 @@
 }
 
 header { display: flex; align-items: center; justify-content: space-between; gap: 0.5rem }
+header button { min-width: 6.6rem }
 h1 { margin: 0; font-size: 1.15rem }
 main { display: grid; grid-template-columns: minmax(0, 1fr); outline: none }
 

@@ -14,6 +14,7 @@ h2 {
 }
 
 .spots {
+  position: relative;
   display: grid;
   grid-template: repeat(2, clamp(2.75rem, 9vmin, 5.5rem)) / repeat(6, minmax(0, 1fr));
   gap: 0.3rem;
@@ -47,3 +48,20 @@ h2 {
 
 .minus { bottom: -0.2em; border: 1px solid var(--dark-wood); background: var(--cream) }
 .count { top: -0.2em; background: var(--primary); color: white; font-weight: 700 }
+
+.hint {
+  position: absolute;
+  top: 50%;
+  left: 50%;
+  translate: -50% -50%;
+  width: max-content;
+  margin: 0;
+  padding: 0.4em 0.9em;
+  border-radius: 1em;
+  background: var(--cream);
+}
+
+@media (orientation: portrait) and (min-width: 44rem) {
+  h2 { width: 36% }
+  .spots { grid-template: 4rem / repeat(12, minmax(0, 1fr)) }
+}

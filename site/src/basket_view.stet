@@ -7,6 +7,7 @@ pub view BasketView() {
   <section class="basket" aria-label="My basket" tabindex="-1">
     <h2>"My basket"</h2>
     <div class="spots">
+      if trip.total == 0 { <p class="hint">"Tap a picture to choose it."</p> }
       for at, place in trip.places key at {
         <div class="spot">
           if place.chosen > 0 and place.item is some(item) {

@@ -19,6 +19,7 @@ footer { display: flex; grid-column: 1 / -1; justify-content: space-between; gap
 .show { border: 2px solid var(--edge); background: white }
 
 .change { --mm: clamp(1.8px, 0.33vmin, 3px); background: #efe4cf }
+.done .change { align-items: center }
 .change p { margin: 0; text-align: center }
 
 .mine {

@@ -43,3 +43,16 @@
   font-weight: 700;
   line-height: 1.7;
 }
+
+/* On a small phone the price becomes a tag in the corner, which leaves the room to the picture. */
+@media (max-width: 30rem) and (max-height: 47rem), (max-height: 30rem) {
+  .price {
+    position: absolute;
+    top: -0.5em;
+    left: -0.5em;
+    padding: 0.1em 0.3em;
+    border-radius: 0.4em;
+    background: var(--pale-amber);
+    font-size: 0.9em;
+  }
+}
