@@ -1,4 +1,5 @@
 import icons { Icon }
+import widgets/dialog
 import ./choose_screen { ChooseScreen }
 import ./pay_screen { DoneScreen, PayScreen }
 import ./setup_screen { Gate, SetupScreen }
@@ -29,6 +30,7 @@ view Page() {
     <main tabindex="-1">
       if @side is :setup { <SetupScreen/> } else { <HerScreen/> }
     </main>
+    if trip.is_unreadable { <LostSetup/> }
     if @side is :at_gate {
       <Gate on.pass={@side = :setup} on.close={@side = :hers}/>
     }
@@ -37,11 +39,26 @@ view Page() {
 
 view HerScreen() {
   if trip.now.stage is :paid(receipt) {
-    <DoneScreen change={receipt.change}/>
+    <DoneScreen receipt={receipt}/>
   } else if trip.now.stage is :paying and trip.now.payment() is some(payment) {
     <PayScreen payment={payment}/>
   } else {
     <ChooseScreen/>
+  }
+}
+
+// The sample stands in for a save that can't be read, and its coins mustn't pass for hers.
+view LostSetup() {
+  var is_read = false
+
+  if not @is_read {
+    <dialog.AlertDialog aria-labelledby="lost-title" on.close={@is_read = true}>
+      <h2 id="lost-title">"Please ask a grown-up"</h2>
+      <p>
+        "The saved shelf and purse couldn't be read. These are only examples, so set them up again before shopping."
+      </p>
+      <footer><button class="primary" on.click={@is_read = true}>"OK"</button></footer>
+    </dialog.AlertDialog>
   }
 }
 

@@ -1,10 +1,12 @@
 // The two screens at the counter: paying, and having paid.
 import icons { Icon }
 import ./coins { Coins }
+import ./money { Currency }
 import ./paying { Payment, likely_change }
 import ./picture { Picture }
 import ./piles { worth }
 import ./request { Request }
+import ./shop { Receipt }
 import ./trip
 
 pub view PayScreen(payment: Payment) {
@@ -14,7 +16,7 @@ pub view PayScreen(payment: Payment) {
         <h2><Icon name={icons.hand_coins}/>"I give {trip.currency.write(worth(payment.coins))}"</h2>
         <div class="tray"><Coins currency={trip.currency} piles={payment.coins}/></div>
       </section>
-      <Change change={payment.change}/>
+      <Change currency={trip.currency} change={payment.change}/>
     </div>
     <section class="show">
       <h2><Icon name={icons.message_square_text}/>"I show this"</h2>
@@ -31,7 +33,7 @@ pub view PayScreen(payment: Payment) {
   </div>
 }
 
-pub view DoneScreen(change: Int) {
+pub view DoneScreen(receipt: Receipt) {
   <div class="done">
     <section class="mine">
       <h2><Icon name={icons.smile}/>"All done. These are mine."</h2>
@@ -44,7 +46,7 @@ pub view DoneScreen(change: Int) {
         <Icon name={icons.shopping_basket}/>"Empty my basket"
       </button>
     </section>
-    <Change change={change}/>
+    <Change currency={receipt.currency} change={receipt.change}/>
     <footer>
       <button class="big" on.click={trip.move_on(:go_back)}>
         <Icon name={icons.arrow_left}/>"Not paid yet"
@@ -53,14 +55,14 @@ pub view DoneScreen(change: Int) {
   </div>
 }
 
-view Change(change: Int) {
+view Change(currency: Currency, change: Int) {
   <section class="change">
     if change == 0 {
       <h2><Icon name={icons.equal}/>"Just right. No change."</h2>
     } else {
-      <h2><Icon name={icons.wallet}/>"I get back {trip.currency.write(change)}"</h2>
-      if likely_change(trip.currency.values(), change) is some(likely) {
-        <Coins currency={trip.currency} piles={likely}/>
+      <h2><Icon name={icons.wallet}/>"I get back {currency.write(change)}"</h2>
+      if likely_change(currency.values(), change) is some(likely) {
+        <Coins currency={currency} piles={likely}/>
         <p>"The coins may be different. That's OK."</p>
       }
     }

@@ -10,7 +10,7 @@ import ./shelf { Position, Shelf, place_count }
 
 // `purse_before` lets her take back a mistaken "I paid". It's none once a grown-up has changed the
 // purse, since their count is the newer one.
-pub data Receipt { change: Size, purse_before: Purse? }
+pub data Receipt { currency: Currency, change: Size, purse_before: Purse? }
 pub type Stage = choosing | paying | paid(Receipt)
 pub Stage is Json
 
@@ -101,7 +101,8 @@ fn Shop.pay_if_able(edit self) {
 
 fn Shop.hand_over(edit self) {
   payment = @payment() else return
-  @stage = :paid(Receipt { change: payment.change, purse_before: @purse })
+  @stage =
+    :paid(Receipt { currency: @purse.currency, change: payment.change, purse_before: @purse })
   @purse.spend(payment)
 }
 

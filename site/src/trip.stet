@@ -10,6 +10,7 @@ const settling_time = 600ms
 live saved = storage.slot("picture-basket", sample.shop(), area: :unsent)
 
 pub live now = @saved.value
+pub live is_unreadable = @saved.is_unreadable
 pub live places = @now.shelf.places
 pub live currency = @now.purse.currency
 pub live things = @now.shelf.things_in(@now.shelf.basket())

@@ -1,0 +1,47 @@
+import test_tabs { open_tab }
+import ./helpers { figures, move_on, open_setup, shopping_for }
+
+with test_tabs
+
+test "a save that can't be read is owned up to" {
+  tab = open_tab("/")
+  expect not tab.is_visible("Please ask a grown-up")
+  tab.store(:unsent, "picture-basket", `{"shelf":{"places":[]}}`)
+  tab.reload()
+  expect tab.is_visible("Please ask a grown-up")
+}
+
+test "she can still shop when the device has no room to save" {
+  tab = open_tab("/")
+  tab.set_storage_full(true)
+  for name in ["Apple", "Milk"] { tab.click("Add {name}") }
+  expect figures(tab)[0] == "$1.70"
+}
+
+test "a thing that she chooses while a grown-up is editing it stays as she chose it" {
+  theirs = open_tab("/")
+  open_setup(theirs)
+  theirs.click("Change Apple")
+  theirs.click("Picture: Cheese")
+  hers = shopping_for(["Apple"])
+  theirs.click("Save")
+  expect theirs.is_visible("She has just chosen this, so it wasn't changed.")
+  expect hers.is_visible("Take out Apple")
+}
+
+test "her change stays in the currency that she paid in" {
+  tab = shopping_for(["Chips"])
+  for label in ["Go and pay", "I paid", "Empty my basket"] { move_on(tab, label) }
+  for label in ["Add Apple", "Go and pay", "I paid"] { move_on(tab, label) }
+  open_setup(tab, button: "Add change")
+  tab.type("Currency", "Euros")
+  for label in ["Switch", "Back to shopping"] { tab.click(label) }
+  expect tab.is_visible("I get back $0.40")
+}
+
+test "tapping at random never breaks the page" {
+  set_time_limit(120s)
+  tab = shopping_for(["Comic"])
+  if each(false, true) { open_setup(tab) }
+  tab.run_random_steps(120)
+}
