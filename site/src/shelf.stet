@@ -24,7 +24,15 @@ pub Shelf is Json
 
 pub fn Shelf.new() -> Shelf { Shelf { places: List.filled(place_count, Place {}) } }
 
-pub fn Shelf.basket(self) -> List<Pile> { @places.map(place => place.pile()) }
+pub fn Shelf.basket(self) -> List<Pile> {
+  claim result.size == @places.size
+  claim every at, place in @places {
+    result[at].count == place.chosen
+      and if place.item is some(item) { result[at].value == item.price }
+  }
+
+  @places.map(place => place.pile())
+}
 
 pub fn Shelf.total(self) -> Int { worth(@basket()) }
 

@@ -76,6 +76,13 @@ pub fn Shop.tap(edit self, tap: Tap) {
     identical(self, old self) or sum_of(@shelf.basket()) <= sum_of(@purse.coins)
   }
 
+  // And every way that she's offered does work.
+  claim if tap is :put_back(way)
+      and old @stage is :choosing
+      and (old self).ways_to_put_back().has(way) {
+    sum_of(@shelf.basket()) <= sum_of(@purse.coins)
+  }
+
   match (copy @stage, tap) {
     (:choosing, :add(at)) => @shelf.add_one(at)
     (:choosing, :take_out(at)) => @shelf.remove_one(at)
