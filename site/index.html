@@ -5,7 +5,7 @@
   <meta name="viewport" content="width=device-width, initial-scale=1">
   <title>My Picture Shopping Basket</title>
   <meta name="description" content="Choose with pictures, see what your money covers, and find the coins to pay.">
-  <meta name="theme-color" content="#f8f3e9">
+  <link rel="icon" href="icon.png">
   %SCRIPTS%
   %STYLES%
 </head>

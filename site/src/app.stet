@@ -1,4 +1,5 @@
 import icons { Icon }
+import site
 import widgets/dialog
 import ./choose_screen { ChooseScreen }
 import ./pay_screen { DoneScreen, PayScreen }
@@ -7,6 +8,18 @@ import ./trip
 import ./voice { BrowserVoice, Voice }
 
 with Voice = BrowserVoice {}
+
+// A corner store may have no signal, so the page opens without one.
+const config = site.Config {
+  base: "./",
+  offline: site.Offline { files: ["icon.png"] },
+  install: site.Install {
+    name: "My Picture Shopping Basket",
+    short_name: "My Basket",
+    icon: "icon.png",
+    theme_color: "#f8f3e9",
+  },
+}
 
 type Side = hers | at_gate | setup
 
