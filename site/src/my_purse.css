@@ -15,3 +15,7 @@ p { margin: 0; text-align: center }
 @media (max-height: 40rem), (max-width: 30rem) {
   h2 { display: none }
 }
+
+@media (max-height: 30rem) {
+  .my-purse { --mm: 0.85px }
+}

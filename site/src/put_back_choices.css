@@ -1,6 +1,6 @@
 /* It's amber and not red, since she has done nothing wrong. */
 .put-back {
-  --picture-size: clamp(2.5rem, 17cqmin, 4.5rem);
+  --picture-size: clamp(2.5rem, 9vmin, 4.5rem);
   overflow-y: auto;
   padding: var(--gutter);
   border-radius: 1.1rem;
