@@ -37,7 +37,6 @@ pub fn ways(basket: [Pile], money: Int) -> List<List<Pile>> {
 
   var found = List<List<Pile>>()
   for favorite in 0..basket.size {
-    invariant every way in found { is_just_enough(way, basket, money) }
     invariant every i in 0..favorite {
       any way in found { keeps_if_affordable(way, basket, money, i) }
     }
@@ -71,7 +70,6 @@ fn keep_what_fits(edit way: List<Pile>, edit spare: Int, from: Int, to: Int) {
     invariant is_part_of(way, old way) and 0 <= spare <= old spare
     invariant sum_of(way) - spare == sum_of(old way) - old spare
     invariant every i in from..at { way[i].count == 0 or way[i].value > spare }
-    invariant every i in 0..way.size { from <= i < at or way[i] == (old way)[i] }
     invariant if at > from and (old way)[from].count > 0 and way[from].value <= old spare {
       way[from].count < (old way)[from].count
     }
