@@ -43,3 +43,11 @@ test "the cashier reads the greeting that a grown-up wrote" {
   move_on(tab, "Go and pay")
   expect tab.texts(css(".greeting")) == ["Hi, I'm Mia."]
 }
+
+test "a tenth tap adds nothing, so it says nothing" {
+  tab = shopping_for([])
+  open_setup(tab)
+  for label in ["Say her choices aloud", "Back to shopping"] { tab.click(label) }
+  for _ in 0..10 { tab.click("Add Lollipop") }
+  expect Voice.say.calls.size == 9
+}

@@ -53,3 +53,11 @@ test "a run of quick taps doesn't carry her past a screen" {
   tab.click("Take out Comic")
   expect figures(tab) == ["$2.50", "$1.50 left", "$4.00"]
 }
+
+test "her things keep their own pictures at the counter" {
+  tab = shopping_for(["Comic"])
+  move_on(tab, "Go and pay")
+  expect tab.attribute(css(".request .picture"), "data-symbol") == "comic"
+  move_on(tab, "I paid")
+  expect tab.attribute(css(".mine .picture"), "data-symbol") == "comic"
+}

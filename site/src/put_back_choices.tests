@@ -45,3 +45,10 @@ test "no picture moves as the basket fills, overflows and empties" {
   expect positions(tab) == at_first
   expect not tab.overflows_horizontally(css("html"))
 }
+
+test "a double tap on a way doesn't press the button that takes its place" {
+  tab = shopping_for(["Comic", "Ice cream"])
+  tab.click("Put back 1 Comic")
+  tab.click("Go and pay")
+  expect figures(tab) == ["$1.75", "$2.25 left", "$4.00"]
+}
