@@ -6,7 +6,7 @@ import ./paying { Payment }
 import ./piles { Count, Pile, is_part_of, sum_of, worth }
 import ./purse { Purse }
 import ./putting_back { is_just_enough }
-import ./shelf { Position, Shelf, place_count }
+import ./shelf { Position, Shelf, max_chosen, place_count }
 
 // `purse_before` lets her take back a mistaken "I paid". It's none once a grown-up has changed the
 // purse, since their count is the newer one.
@@ -56,6 +56,18 @@ pub fn Shop.payment(self) -> Payment? {
   if @shelf.total() == 0 { none } else { paying.pay(@purse.coins, @shelf.total()) }
 }
 
+// How many of the thing at `at` a tap should leave in her basket.
+spec fn Shop.chosen_after(self, tap: Tap, at: Int) -> Int {
+  match (@stage, tap) {
+    (:choosing, :add(position)) if at == position and @shelf.places[at].item is not none =>
+      min(@chosen(at) + 1, max_chosen)
+    (:choosing, :take_out(position)) if at == position => max(@chosen(at) - 1, 0)
+    (:choosing, :put_back(way)) if @ways_to_put_back().has(way) => @chosen(at) - way[at].count
+    (:paid(_), :empty_basket) => 0
+    else => @chosen(at)
+  }
+}
+
 // A tap that doesn't belong to the present stage does nothing.
 pub fn Shop.tap(edit self, tap: Tap) {
   // No tap moves a picture.
@@ -70,6 +82,15 @@ pub fn Shop.tap(edit self, tap: Tap) {
       else => 0
     }
   }
+
+  // Nothing enters it but one of the thing that she tapped.
+  claim every at in 0..place_count {
+    @chosen(at) - (old self).chosen(at)
+      <= if tap is :add(position) and at == position { 1 } else { 0 }
+  }
+
+  // And what she asks for does happen.
+  claim every at in 0..place_count { @chosen(at) == (old self).chosen_after(tap, at) }
 
   // She never gives something up, only to find that it's still too much.
   claim if tap is :put_back(_) {
