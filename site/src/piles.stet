@@ -28,6 +28,13 @@ pub spec fn is_part_of(part: [Pile], whole: [Pile]) -> Bool {
   }
 }
 
+// Whether `whole` is exactly `part` and `rest` put together, pile by pile.
+pub spec fn splits_into(whole: [Pile], part: [Pile], rest: [Pile]) -> Bool {
+  is_part_of(part, whole)
+    and is_part_of(rest, whole)
+    and every i in 0..whole.size { whole[i].count == part[i].count + rest[i].count }
+}
+
 expect worth([]) == 0
 expect worth([Pile { value: 25, count: 3 }, Pile { value: 10, count: 2 }]) == 95
 expect count_all([Pile { value: 25, count: 3 }, Pile { value: 10, count: 2 }]) == 5

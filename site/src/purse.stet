@@ -2,7 +2,7 @@
 import json { Json }
 import ./money { Currency }
 import ./paying { Payment }
-import ./piles { Count, Pile, is_part_of, worth }
+import ./piles { Count, Pile, is_part_of, splits_into, sum_of, worth }
 
 pub type Purse {
   pub readonly currency: Currency,
@@ -22,18 +22,25 @@ pub fn Purse.new(currency: Currency) -> Purse {
 
 pub fn Purse.money(self) -> Int { worth(@coins) }
 
+// Her coins, and the change that she's due.
+pub spec fn Purse.all_she_has(self) -> Int { sum_of(@coins) + @uncounted_change }
+
 pub fn Purse.set_count(edit self, value: Int, count: Count) {
   at = @coins.find_where(pile => pile.value == value) else return
   @coins[at].count = count
 }
 
+// This is `before` without the payment's coins, and with its change due to her.
+pub spec fn Purse.is_left_from(self, before: Purse, payment: Payment) -> Bool {
+  @currency == before.currency
+    and @uncounted_change == before.uncounted_change + payment.change
+    and splits_into(before.coins, @coins, payment.coins)
+}
+
 pub fn Purse.spend(edit self, payment: Payment) {
   proved require is_part_of(payment.coins, @coins) and payment.change >= 0
-  claim every i in 0..@coins.size {
-    @coins[i].count == (old @coins)[i].count - payment.coins[i].count
-  }
-
-  claim @uncounted_change == old @uncounted_change + payment.change
+  claim @is_left_from(old self, payment)
+  claim sum_of(@coins) == sum_of(old @coins) - sum_of(payment.coins)
 
   @coins = List.filled_by(@coins.size, i => {
     Pile { value: @coins[i].value, count: @coins[i].count - payment.coins[i].count }

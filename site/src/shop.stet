@@ -68,6 +68,23 @@ spec fn Shop.chosen_after(self, tap: Tap, at: Int) -> Int {
   }
 }
 
+// She's at the counter only if there's something to pay for, and this purse is enough.
+spec fn Shop.stage_with(self, purse: Purse) -> Stage {
+  if 0 < sum_of(@shelf.basket()) <= sum_of(purse.coins) { :paying } else { :choosing }
+}
+
+// Where a tap should take her. Only "I paid" writes a receipt, and no tap alters one.
+spec fn Shop.stage_after(self, tap: Tap) -> Stage {
+  match (@stage, tap) {
+    (:choosing, :go_to_pay) => @stage_with(@purse)
+    (:paying, :hand_over) if @payment() is some(shown) =>
+      :paid(Receipt { currency: @purse.currency, change: shown.change, purse_before: @purse })
+    (:paid(receipt), :go_back) => @stage_with(receipt.purse_before else @purse)
+    (:paying, :go_back) | (:paid(_), :empty_basket) => :choosing
+    else => @stage
+  }
+}
+
 // A tap that doesn't belong to the present stage does nothing.
 pub fn Shop.tap(edit self, tap: Tap) {
   // No tap moves a picture.
@@ -104,6 +121,22 @@ pub fn Shop.tap(edit self, tap: Tap) {
     sum_of(@shelf.basket()) <= sum_of(@purse.coins)
   }
 
+  // "I paid" takes out just the coins that she was shown, "Not paid yet" brings back the purse that
+  // she had, and no other tap touches it.
+  claim match (old @stage, tap) {
+    (:paying, :hand_over) if (old self).payment() is some(shown) =>
+      @purse.is_left_from(old @purse, shown)
+    (:paid(receipt), :go_back) if receipt.purse_before is some(before) => @purse == before
+    else => identical(@purse, old @purse)
+  }
+
+  // Paying leaves her poorer by the price of her basket, to the cent.
+  claim if old @stage is not :paid(_) and @stage is :paid(_) {
+    @purse.all_she_has() == (old @purse).all_she_has() - sum_of(@shelf.basket())
+  }
+
+  claim @stage == (old self).stage_after(tap)
+
   match (copy @stage, tap) {
     (:choosing, :add(at)) => @shelf.add_one(at)
     (:choosing, :take_out(at)) => @shelf.remove_one(at)
@@ -121,6 +154,19 @@ pub fn Shop.tap(edit self, tap: Tap) {
     }
     else => {}
   }
+}
+
+// A mistaken "I paid" costs her nothing: she's back at the counter with the very same coins.
+pub proof fn paying_can_be_taken_back(at_counter: Shop) {
+  require at_counter.stage is :paying and at_counter.payment() is not none
+  claim at_counter.tapped(:hand_over).tapped(:go_back) == at_counter
+}
+
+// For the claim above, since a claim can't call a function that edits.
+fn Shop.tapped(self, tap: Tap) -> Shop {
+  var shop = self
+  shop.tap(tap)
+  shop
 }
 
 fn Shop.pay_if_able(edit self) {
@@ -147,6 +193,10 @@ pub fn Shop.stock(edit self, position: Position, item: Item?) -> Bool {
   } else {
     result
   }
+
+  // Her purse stays as it is, and so does the one that "Not paid yet" would bring back.
+  claim identical(@purse, old @purse)
+  claim @stage == if old @stage is :paying and result { @stage_with(@purse) } else { old @stage }
 
   if not @shelf.stock(position, item) { return false }
   if @stage is :paying { @pay_if_able() }
