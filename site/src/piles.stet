@@ -35,6 +35,13 @@ pub spec fn splits_into(whole: [Pile], part: [Pile], rest: [Pile]) -> Bool {
     and every i in 0..whole.size { whole[i].count == part[i].count + rest[i].count }
 }
 
+pub proof fn parts_add_up(whole: [Pile], part: [Pile], rest: [Pile]) {
+  require splits_into(whole, part, rest)
+  claim sum_of(whole) == sum_of(part) + sum_of(rest)
+
+  if whole.size > 0 { parts_add_up(whole[1..], part[1..], rest[1..]) }
+}
+
 expect worth([]) == 0
 expect worth([Pile { value: 25, count: 3 }, Pile { value: 10, count: 2 }]) == 95
 expect count_all([Pile { value: 25, count: 3 }, Pile { value: 10, count: 2 }]) == 5

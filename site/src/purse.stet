@@ -20,7 +20,12 @@ pub fn Purse.new(currency: Currency) -> Purse {
   Purse { currency, coins: currency.values().map(value => Pile { value, count: 0 }) }
 }
 
-pub fn Purse.money(self) -> Int { worth(@coins) }
+// Change that nobody has counted isn't part of it.
+pub fn Purse.money(self) -> Int {
+  claim result == sum_of(@coins)
+
+  worth(@coins)
+}
 
 // Her coins, and the change that she's due.
 pub spec fn Purse.all_she_has(self) -> Int { sum_of(@coins) + @uncounted_change }
@@ -51,6 +56,12 @@ pub fn Purse.spend(edit self, payment: Payment) {
 
 // The coins that her change probably came in. It's none if the purse couldn't hold them.
 pub fn Purse.likely_change(self) -> List<Pile>? {
+  claim if result is some(drawn) {
+    sum_of(drawn) == @uncounted_change
+      and drawn.size == @coins.size
+      and every i in 0..@coins.size { drawn[i].value == @coins[i].value }
+  }
+
   change = try paying.likely_change(@currency.values(), @uncounted_change)
   for i, pile in change {
     if @coins[i].count + pile.count > piles.max_count { return none }
@@ -60,11 +71,14 @@ pub fn Purse.likely_change(self) -> List<Pile>? {
 }
 
 pub fn Purse.add_likely_change(edit self) {
+  claim @all_she_has() == (old self).all_she_has()
+
   change = @likely_change() else return
   @coins = List.filled_by(@coins.size, i => {
     Pile { value: @coins[i].value, count: @coins[i].count + change[i].count }
   })
 
+  proof piles.parts_add_up(@coins, old @coins, change)
   @uncounted_change = 0
 }
 

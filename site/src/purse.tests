@@ -28,3 +28,26 @@ test "a coin of another currency isn't taken" {
   purse.set_count(25, 3)
   expect purse.money() == 0
 }
+
+type UpToTwenty = Int where 1 <= it <= 2000
+
+// The claims say what confirming does when there are coins to confirm, and this that there are.
+test "any change can be confirmed, if her purse has room for it" (
+  currency: Currency,
+  price: UpToTwenty,
+) {
+  var purse = Purse(currency)
+  purse.set_count(2000, 1)
+  spend(edit purse, price)
+  purse.add_likely_change()
+  expect purse.money() == 2000 - price and purse.uncounted_change == 0
+}
+
+test "change can fill the last room in her purse" {
+  var purse = Purse(:dollars)
+  purse.set_count(100, 1)
+  spend(edit purse, 99)
+  purse.set_count(1, 98)
+  purse.add_likely_change()
+  expect purse.money() == 99 and purse.uncounted_change == 0
+}

@@ -3,7 +3,7 @@ import json { Json }
 import ./item { Item }
 import ./money { Currency }
 import ./paying { Payment }
-import ./piles { Count, Pile, is_part_of, sum_of, worth }
+import ./piles { Count, Pile, is_part_of, splits_into, sum_of, worth }
 import ./purse { Purse }
 import ./putting_back { is_just_enough }
 import ./shelf { Position, Shelf, max_chosen, place_count }
@@ -206,6 +206,51 @@ pub fn Shop.stock(edit self, position: Position, item: Item?) -> Bool {
 pub fn Shop.change_purse(edit self, change: PurseChange) {
   // Even if there's now too little money, it's she who decides what goes back.
   claim identical(@shelf, old @shelf)
+
+  // Confirming her change adds just the coins that were drawn, which come to what was due.
+  claim if change is :add_change {
+    if (old @purse).likely_change() is some(drawn) {
+      splits_into(@purse.coins, (old @purse).coins, drawn)
+        and sum_of(drawn) == (old @purse).uncounted_change
+        and @purse.uncounted_change == 0
+    } else {
+      identical(@purse, old @purse)
+    }
+  }
+
+  // However often it's confirmed, she's never a cent richer or poorer for it.
+  claim if change is :add_change { @purse.all_she_has() == (old @purse).all_she_has() }
+
+  claim if change is :forget_change {
+    @purse.coins == (old @purse).coins and @purse.uncounted_change == 0
+  }
+
+  // A count sets the number of that one coin.
+  claim if change is :count(value, count) {
+    @purse.uncounted_change == (old @purse).uncounted_change
+      and every i, pile in (old @purse).coins {
+        @purse.coins.get(i) == if pile.value == value { Pile { ..pile, count } } else { pile }
+      }
+  }
+
+  // No coins, and no change that's due, are carried into another currency.
+  claim @purse.currency
+    == if change is :currency(currency) { currency } else { (old @purse).currency }
+  claim if change is :currency(currency) {
+    if currency == (old @purse).currency {
+      identical(@purse, old @purse)
+    } else {
+      @purse.all_she_has() == 0
+    }
+  }
+
+  // "Not paid yet" can't undo a grown-up's count, and she can't stay at the counter with too
+  // little.
+  claim @stage == match old @stage {
+    :choosing => Stage.choosing
+    :paying => @stage_with(@purse)
+    :paid(receipt) => :paid(Receipt { ..receipt, purse_before: none })
+  }
 
   match change {
     :count(value, count) => @purse.set_count(value, count)
