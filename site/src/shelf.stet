@@ -34,16 +34,55 @@ pub fn Shelf.basket(self) -> List<Pile> {
   @places.map(place => place.pile())
 }
 
-pub fn Shelf.total(self) -> Int { worth(@basket()) }
+pub fn Shelf.total(self) -> Int {
+  claim result == sum_of(@basket())
+
+  worth(@basket())
+}
+
+// What's shown for one place: its own thing with the part's count, or nothing if that count is 0.
+spec fn Shelf.thing_at(self, part: [Pile], at: Int) -> [(Item, Int)] {
+  if @places.get(at)?.item is some(item) and part.get(at) is some(pile) and pile.count > 0 {
+    [(item, pile.count)]
+  } else {
+    []
+  }
+}
 
 // The things in the basket, or in a part of it, and how many there are of each.
 pub fn Shelf.things_in(self, part: [Pile]) -> List<(Item, Int)> {
+  claim result == range_list(0, part.size).flat_map(at => @thing_at(part, at))
+
+  // A card or a request hides nothing and adds nothing: it has as many things, and they cost as
+  // much.
+  claim if is_part_of(part, @basket()) {
+    result.sum(((_, count)) => count) == part.sum(pile => pile.count)
+      and result.sum(((item, count)) => item.price * count) == sum_of(part)
+  }
+
   var things = List<(Item, Int)>()
   for at, pile in part {
     if pile.count > 0 and @places[at].item is some(item) { things.push((item, pile.count)) }
   }
 
   things
+}
+
+// What she asks the cashier for: all that she has chosen, and nothing else.
+pub fn Shelf.chosen_things(self) -> List<(Item, Int)> {
+  claim every place in @places {
+    if place.chosen > 0 {
+      place.item is some(item) and result.has((item, place.chosen))
+    }
+  }
+
+  claim every (item, count) in result {
+    count > 0 and any place in @places { place.item == item and place.chosen == count }
+  }
+
+  claim result.sum(((item, count)) => item.price * count) == @total()
+
+  @things_in(@basket())
 }
 
 pub fn Shelf.add_one(edit self, at: Position) {

@@ -13,7 +13,7 @@ pub live now = @saved.value
 pub live is_unreadable = @saved.is_unreadable
 pub live places = @now.shelf.places
 pub live currency = @now.purse.currency
-pub live things = @now.shelf.things_in(@now.shelf.basket())
+pub live things = @now.shelf.chosen_things()
 pub live total = @now.shelf.total()
 pub live money = @now.purse.money()
 
