@@ -54,5 +54,8 @@ pub Item is Json
 
 // Whether she would take the two for the same thing, whatever they cost.
 pub fn Item.looks_like(self, other: Item) -> Bool {
+  // Shop.stock's claim relies on this, so nothing but the price may be left out of it.
+  claim result == (Item { ..self, price: other.price } == other)
+
   @name == other.name and @symbol == other.symbol and @tint == other.tint
 }

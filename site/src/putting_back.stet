@@ -15,7 +15,7 @@ pub spec fn is_just_enough(way: [Pile], basket: [Pile], money: Int) -> Bool {
 }
 
 // The way leaves her at least one from the pile `at`, if she chose any and has the money for one.
-spec fn keeps_if_affordable(way: [Pile], basket: [Pile], money: Int, at: Int) -> Bool {
+pub spec fn keeps_if_affordable(way: [Pile], basket: [Pile], money: Int, at: Int) -> Bool {
   0 <= at < min(way.size, basket.size)
     and if basket[at].count > 0 and basket[at].value <= money { way[at].count < basket[at].count }
 }
@@ -25,6 +25,7 @@ pub fn ways(basket: [Pile], money: Int) -> List<List<Pile>> {
   require money >= 0
   claim every way in result { is_just_enough(way, basket, money) }
   claim result.is_empty() == (sum_of(basket) <= money)
+  claim every way in result { result.count(other => other == way) == 1 }
 
   // She's never left without a way to keep something that she can afford.
   claim if sum_of(basket) > money {

@@ -5,7 +5,7 @@ import ./money { Currency }
 import ./paying { Payment }
 import ./piles { Count, Pile, is_part_of, splits_into, sum_of, worth }
 import ./purse { Purse }
-import ./putting_back { is_just_enough }
+import ./putting_back { is_just_enough, keeps_if_affordable }
 import ./shelf { Position, Shelf, max_chosen, place_count }
 
 // `purse_before` lets her take back a mistaken "I paid". It's none once a grown-up has changed the
@@ -41,6 +41,14 @@ spec fn Shop.chosen(self, at: Int) -> Int { @shelf.places[at].chosen }
 pub fn Shop.ways_to_put_back(self) -> List<List<Pile>> {
   claim every way in result { is_just_enough(way, @shelf.basket(), @purse.money()) }
   claim result.is_empty() == (@shelf.total() <= @purse.money())
+  claim every way in result { result.count(other => other == way) == 1 }
+  claim if @shelf.total() > @purse.money() {
+    every at in 0..place_count {
+      any way in result {
+        keeps_if_affordable(way, @shelf.basket(), @purse.money(), at)
+      }
+    }
+  }
 
   putting_back.ways(@shelf.basket(), @purse.money())
 }
