@@ -2,8 +2,10 @@ import icons { Icon }
 import site
 import widgets/dialog
 import ./choose_screen { ChooseScreen }
+import ./her_words
 import ./pay_screen { DoneScreen, PayScreen }
 import ./setup_screen { Gate, SetupScreen }
+import ./shop
 import ./trip
 import ./voice { BrowserVoice, Voice }
 
@@ -20,6 +22,20 @@ const config = site.Config {
     theme_color: "#f8f3e9",
   },
 }
+
+// Only her screens tap, and only the setup changes the shelf or counts her purse.
+claim never uses shop.Shop.tap except [HerScreen]
+claim never uses shop.Shop.stock except [SetupScreen]
+claim never uses shop.Shop.change_purse except [SetupScreen]
+
+// Nothing saves a trip by going round those three.
+claim never uses Storage.set except [
+  trip.tap,
+  trip.stock,
+  trip.change_purse,
+  her_words.set_greeting,
+  her_words.set_spoken,
+]
 
 type Side = hers | at_gate | setup
 
