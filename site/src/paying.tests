@@ -1,3 +1,4 @@
+import random
 import ./money { Currency }
 
 fn piles_of(pairs: [(Value, Count)]) -> List<Pile> {
@@ -34,20 +35,35 @@ test "change is counted out from the largest coin down" {
   expect likely_change([5, 10], 3) is none
 }
 
-// A slow model: every sum that the purse can make, with the fewest coins that make it.
-fn every_sum(purse: [Pile]) -> Map<Int, Int> {
-  var fewest = Map<Int, Int>()
-  fewest[0] = 0
+// A slow model. For each sum up to all that's in the purse, it has the fewest coins that make it.
+fn fewest_coins(purse: [Pile]) -> List<Int?> {
+  var fewest: List<Int?> = [0]
   for pile in purse {
-    for sum, coins in copy fewest {
+    before = copy fewest
+    fewest.grow_by(pile.value * pile.count, none)
+    for sum, way in before {
+      coins = way else continue
       for count in 1..=pile.count {
-        edit best = fewest.get_or_insert(sum + count * pile.value, coins + count)
-        best = min(best, coins + count)
+        edit best = fewest[sum + count * pile.value]
+        best = min(best else Int.max_value(), coins + count)
       }
     }
   }
 
   fewest
+}
+
+// The least sum that covers the price, and how many coins it takes.
+fn best_handful(fewest: [Int?], price: Int) -> (Int, Int)? {
+  for sum in price..fewest.size {
+    if fewest[sum] is some(coins) { return (sum, coins) }
+  }
+
+  none
+}
+
+fn handful(purse: [Pile], price: Int) -> (Int, Int)? {
+  pay(purse, price).map(payment => (worth(payment.coins), count_all(payment.coins)))
 }
 
 type Few = Int where 0 <= it <= 7
@@ -62,10 +78,58 @@ test "no handful is nearer the price, or as near with fewer coins" (
   set_time_limit(120s)
   values = currency.values()
   purse = List.filled_by(values.size, i => Pile { value: values[i], count: counts[i] else 0 })
-  handfuls = every_sum(purse).map((sum, coins) => (sum, coins))
-  for price in prices {
-    found = pay(purse, price).map(payment => (worth(payment.coins), count_all(payment.coins)))
-    expect found == handfuls.filter(((sum, _)) => sum >= price).min()
+  fewest = fewest_coins(purse)
+  for price in prices { expect handful(purse, price) == best_handful(fewest, price) }
+}
+
+// Generated numbers lean toward small ones, so this draws its own from a seed.
+test "nor with up to 99 of each coin, at prices up to all that she has" (
+  currency: Currency,
+  seed: u32,
+) {
+  set_time_limit(120s)
+  var dice = random.new(seed), purse = List<Pile>()
+  for value in currency.values() {
+    counts = [0, 0, dice.below(8), dice.below(100), 99]
+    purse.push(Pile { value, count: counts[dice.below(counts.size)] })
+  }
+
+  fewest = fewest_coins(purse)
+  for limit in [100, 1000, 10_000, fewest.size] {
+    for _ in 0..10 {
+      price = dice.below(limit)
+      expect handful(purse, price) == best_handful(fewest, price)
+    }
+  }
+}
+
+// This is where `cover` leans hardest on its shortcut, since the small coins could stand in for any
+// number of the large ones.
+test "nor with 99 of one coin and some of a larger one, at each price where the answer changes" {
+  set_time_limit(120s)
+  values = Currency.all[each(0..Currency.all.size)].values()
+  count = each(1, 2, 3, 4, 9, 99)
+  for i, small in values {
+    for large in values[i + 1..] {
+      purse = piles_of([(small, 99), (large, count)])
+      fewest = fewest_coins(purse)
+      for sum, coins in fewest {
+        if coins is none { continue }
+        for price in [sum, sum + 1] { expect handful(purse, price) == best_handful(fewest, price) }
+      }
+    }
+  }
+}
+
+test "nor with the fullest purse" {
+  set_time_limit(120s)
+  values = Currency.all[each(0..Currency.all.size)].values()
+  purse = values.map(value => Pile { value, count: 99 })
+  fewest = fewest_coins(purse)
+  for step in 0..fewest.size by 1999 {
+    for price in [step, fewest.size - step] {
+      expect handful(purse, price) == best_handful(fewest, price)
+    }
   }
 }
 
