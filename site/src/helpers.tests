@@ -1,4 +1,21 @@
-import test_tabs { BrowserTab, css, open_tab, wait }
+import json
+import test_tabs { BoundingBox, BrowserTab, css, open_tab, wait }
+import ./shop { Shop }
+
+// A laptop, and then a tablet and two phones, each held both ways.
+pub const screens: List<(Int, Int)> = [
+  (1280, 800), (1024, 768), (768, 1024), (390, 844), (844, 390), (360, 640), (640, 360),
+]
+
+// Puts this trip on the page, as if another tab had saved it.
+pub fn load(tab: BrowserTab, trip: Shop) { tab.store(:unsent, "picture-basket", json.encode(trip)) }
+
+pub fn is_inside(inner: BoundingBox, outer: BoundingBox) -> Bool {
+  inner.x >= outer.x
+    and inner.x + inner.width <= outer.x + outer.width
+    and inner.y >= outer.y
+    and inner.y + inner.height <= outer.y + outer.height
+}
 
 // Opens the sample shop, where she has $4.00, and taps these things.
 pub fn shopping_for(names: [Str]) -> BrowserTab {

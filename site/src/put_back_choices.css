@@ -1,40 +1,77 @@
 /* It's amber and not red, since she has done nothing wrong. */
 .put-back {
-  --picture-size: clamp(2.5rem, 9vmin, 4.5rem);
-  overflow-y: auto;
-  padding: var(--gutter);
+  display: flex;
+  flex-direction: column;
+  gap: 2.5cqh;
+  padding: min(var(--gutter), 4.5cqh) var(--gutter);
   border-radius: 1.1rem;
   background: var(--pale-amber);
 }
 
-h2 { margin: 0 0 0.5em; color: var(--amber); font-size: clamp(0.95rem, 2.8vmin, 1.35rem) }
-.ways { display: flex; flex-wrap: wrap; gap: calc(var(--gutter) * 0.7) }
+h2 { margin: 0; color: var(--amber); font-size: clamp(0.95rem, 2.8vmin, 1.35rem) }
+
+/* The room is measured, so what's in it mustn't change its size. card_grid.stet gives the lengths. */
+.room { flex: 1; contain: size }
+.cards { display: flex; justify-content: space-between; height: 100% }
+
+.ways {
+  display: grid;
+  grid-template-columns: repeat(var(--columns), var(--card-width));
+  grid-auto-rows: var(--card-height);
+  gap: var(--card-gap);
+}
 
 .way {
-  display: flex;
-  flex-wrap: wrap;
+  display: grid;
+  grid-template-columns: minmax(0, 1fr) var(--arrow-width);
   align-items: center;
-  gap: 0.1rem;
-  width: auto;
-  padding: 0.4rem 0.5rem;
+  gap: 0;
+  min-height: 0;
+  padding: calc(var(--card-edge) - 2px);
   border: 2px solid #e9c683;
   border-radius: 0.9rem;
   background: var(--paper);
 }
 
+.things { display: flex; flex-wrap: wrap; justify-content: center }
 .thing { position: relative }
-.arrow { display: flex; color: var(--amber); font-size: calc(var(--picture-size) * 0.42) }
+.arrow { display: flex; color: var(--amber); font-size: calc(var(--arrow-width) * 0.85) }
+
+.more {
+  display: grid;
+  flex: none;
+  place-content: center;
+  justify-items: center;
+  gap: 0;
+  width: var(--more-width);
+  min-height: 0;
+  padding: 0;
+  border-radius: 0.9rem;
+  background: #f4cd87;
+  color: var(--ink);
+  font-size: 16px;
+  font-weight: 700;
+  line-height: 1.15;
+}
+
+.more :global(svg) { font-size: 26px }
+.more small { color: inherit; font-size: 11px; white-space: nowrap }
 
 .count {
   position: absolute;
-  top: -0.2em;
-  right: -0.2em;
+  top: 0;
+  right: 0;
   width: 1.5em;
   border-radius: 50%;
   background: var(--amber);
   color: white;
-  font-size: calc(var(--picture-size) * 0.3);
+  font-size: max(10px, var(--picture-size) * 0.3);
   font-weight: 700;
   line-height: 1.5;
   text-align: center;
+}
+
+/* A phone on its side needs the heading's room for the cards. The bar still says "too much". */
+@media (max-height: 30rem) {
+  h2 { position: absolute; clip-path: inset(50%) }
 }

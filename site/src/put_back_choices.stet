@@ -1,15 +1,72 @@
+import browser
 import icons { Icon }
+import ./card_grid { Grid, Room }
 import ./picture { Picture }
 import ./piles { Pile }
 import ./trip
 
 pub view PutBackChoices() {
+  var room = Room { width: 0, height: 0 }
+
+  live ways = trip.now.ways_to_put_back()
+  live most_pictures = @ways.map(way => trip.now.shelf.things_in(way).size).max() else 0
+
+  fn measure(element: HTMLElement) {
+    @room = Room { width: element.client_width, height: element.client_height }
+  }
+
+  fn keep_measuring(element: HTMLElement) {
+    measure(element)
+    ResizeObserver(_ => measure(element)).observe(element)
+  }
+
   <section class="put-back" aria-labelledby="put-back-title">
     <h2 id="put-back-title">"Too much. I can put back…"</h2>
-    <div class="ways">
-      for i, way in trip.now.ways_to_put_back() key i { <Way way={way}/> }
+    <div class="room" on.mount={keep_measuring(element)}>
+      if card_grid.arrange(@ways.size, @most_pictures, @room) is some(grid) {
+        <Cards ways={@ways} grid={grid}/>
+      }
     </div>
   </section>
+}
+
+view Cards(ways: List<List<Pile>>, grid: Grid) {
+  var turns = 0
+
+  live page_count = ways.size.ceil_div(grid.page_size())
+
+  task start_from_first_page {
+    restart on ways, grid.page_size()
+
+    @turns = 0
+  }
+
+  <div
+    class="cards"
+    style.--picture-size="{grid.picture}px"
+    style.--card-width="{grid.card_width()}px"
+    style.--card-height="{grid.card_height()}px"
+    style.--columns="{grid.columns}"
+    style.--card-gap="{card_grid.gap}px"
+    style.--card-edge="{card_grid.card_edge}px"
+    style.--arrow-width="{card_grid.arrow_width}px"
+    style.--more-width="{card_grid.more_button_width}px"
+  >
+    <div class="ways">
+      for i, way in card_grid.page_of(ways, grid.page_size(), @turns) key i { <Way way={way}/> }
+    </div>
+    if @page_count > 1 {
+      <button
+        class="plain more"
+        aria-label="More cards"
+        aria-describedby="card-page"
+        on.click={@turns += 1}
+      >
+        <Icon name={icons.chevrons_right}/>"More"
+        <small id="card-page">"{@turns % @page_count + 1} of {@page_count}"</small>
+      </button>
+    }
+  </div>
 }
 
 view Way(way: List<Pile>) {
@@ -17,12 +74,14 @@ view Way(way: List<Pile>) {
   live words = @things.map(((item, count)) => "{count} {item.name}").join(" and ")
 
   <button class="plain way" aria-label="Put back {@words}" on.click={trip.move_on(:put_back(way))}>
-    for i, (item, count) in @things key i {
-      <span class="thing">
-        <Picture symbol={item.symbol} tint={item.tint}/>
-        if count > 1 { <span class="count">"{count}"</span> }
-      </span>
-    }
+    <span class="things">
+      for i, (item, count) in @things key i {
+        <span class="thing">
+          <Picture symbol={item.symbol} tint={item.tint}/>
+          if count > 1 { <span class="count">"{count}"</span> }
+        </span>
+      }
+    </span>
     <span class="arrow"><Icon name={icons.undo_2}/></span>
   </button>
 }

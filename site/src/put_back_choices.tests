@@ -1,5 +1,7 @@
 import test_tabs { BoundingBox, BrowserTab, css }
-import ./helpers { figures, shopping_for }
+import ./helpers { figures, is_inside, load, screens, shopping_for }
+import ./sample
+import ./shop { Shop }
 
 with test_tabs
 
@@ -51,4 +53,122 @@ test "a double tap on a way doesn't press the button that takes its place" {
   tab.click("Put back 1 Comic")
   tab.click("Go and pay")
   expect figures(tab) == ["$1.75", "$2.25 left", "$4.00"]
+}
+
+// Each button in the panel is wholly in sight and clear of the others, and each picture is on a
+// card.
+fn expect_all_in_sight(tab: BrowserTab, width: Int, height: Int) {
+  screen = BoundingBox { x: 0.0, y: 0.0, width: F64(width), height: F64(height) }
+  panel = tab.bounding_box(css(".next"))
+  buttons = tab.bounding_boxes(css(".put-back button"))
+  for i, button in buttons {
+    expect is_inside(button, panel) and is_inside(button, screen)
+    expect not buttons[..i].any(other => other.overlaps(button))
+  }
+
+  for picture in tab.bounding_boxes(css(".way .picture")) {
+    expect buttons.any(button => is_inside(picture, button))
+    expect min(picture.width, picture.height) >= 28.0
+  }
+}
+
+test "she sees all four cards at once, except on the smallest phone held sideways" {
+  set_time_limit(240s)
+  tab = shopping_for(["Juice", "Chocolate", "Ice cream", "Ball"])
+  for (width, height) in screens {
+    tab.resize(width, height)
+    shown = (tab.count(css(".way")), tab.is_visible("More cards"))
+    expect shown == if height > 360 { (4, false) } else { (2, true) }
+    expect_all_in_sight(tab, width, height)
+  }
+}
+
+// The sample shop, with two of each of its first few things in her basket.
+fn two_of_each(kinds: Int) -> Shop {
+  var full = sample.shop()
+  for at in 0..kinds {
+    for _ in 0..2 { full.tap(:add(at)) }
+  }
+
+  full
+}
+
+fn card_labels(tab: BrowserTab) -> List<Text> {
+  List.filled_by(tab.count(css(".way")), i => tab.name_of(css(".way:nth-child({i + 1})")))
+}
+
+fn label_for(full: Shop, way: [Pile]) -> Text {
+  var things = List<Text>()
+  for at, place in full.shelf.places {
+    if way[at].count > 0 and place.item is some(item) { things.push("{way[at].count} {item.name}") }
+  }
+
+  "Put back {things.join(" and ")}"
+}
+
+test "a large basket's cards come a page at a time, and she sees each of them whole" {
+  set_time_limit(240s)
+  (width, height) = screens[each(0..screens.size)]
+  tab = shopping_for([])
+  tab.resize(width, height)
+  for kinds in [5, 12] {
+    full = two_of_each(kinds)
+    offered = full.ways_to_put_back().map(way => label_for(full, way))
+    load(tab, full)
+    var seen = card_labels(tab)
+    expect_all_in_sight(tab, width, height)
+    while seen.size < offered.size {
+      tab.click("More cards")
+      seen.append(card_labels(tab))
+      expect_all_in_sight(tab, width, height)
+    }
+
+    expect seen == offered
+  }
+}
+
+test "with an empty purse, one card holds the whole shelf" {
+  set_time_limit(240s)
+  var full = two_of_each(12)
+  full.change_purse(:currency(:euros))
+  tab = shopping_for([])
+  load(tab, full)
+  for (width, height) in screens {
+    tab.resize(width, height)
+    expect tab.count(css(".put-back button")) == 1 and tab.count(css(".way .picture")) == 12
+    expect_all_in_sight(tab, width, height)
+  }
+}
+
+// Five cards, two to a page.
+fn paged_on_a_phone() -> BrowserTab {
+  tab = shopping_for([])
+  tab.resize(360, 640)
+  load(tab, two_of_each(5))
+  tab
+}
+
+test "the pages go round, and start again when the basket changes" {
+  tab = paged_on_a_phone()
+  for page in ["1 of 3", "2 of 3", "3 of 3", "1 of 3"] {
+    expect tab.texts(css(".more small")) == [page]
+    tab.click("More cards")
+  }
+
+  expect figures(tab)[0] == "$8.58"
+  tab.click("Add Chips")
+  expect tab.texts(css(".more small"))[0].starts_with("1 of ")
+}
+
+test "a card on a later page shows its own things, and puts back just those" {
+  tab = paged_on_a_phone()
+  tab.click("More cards")
+  card = ".way:first-child"
+  symbols = [1, 2, 3].map(
+    i => tab.attribute(css("{card} .thing:nth-child({i}) .picture"), "data-symbol") else ""
+  )
+  expect symbols == ["juice", "milk", "chips"] and tab.texts(css("{card} .thing")) == ["", "2", "2"]
+  tab.click(css(card))
+  expect tab.texts(css(".tile.chosen .name, .tile .count"))
+    == ["Apple", "2", "Banana", "2", "Juice", "1"]
 }
