@@ -40,3 +40,7 @@ main { display: grid; grid-template-columns: minmax(0, 1fr); outline: none }
 @media (max-width: 47rem) {
   h1 { position: absolute; clip-path: inset(50%) }
 }
+
+@media (max-width: 22rem) {
+  .steps li { padding-inline: 0.25em }
+}

@@ -67,6 +67,13 @@ view Page() {
 }
 
 view HerScreen() {
+  // In a small window, the last screen's scrolling would otherwise shift all of her pictures.
+  task start_at_top {
+    restart on trip.now.stage
+
+    Window.scroll("html", 0, 0)
+  }
+
   if trip.now.stage is :paid(receipt) {
     <DoneScreen receipt={receipt}/>
   } else if trip.now.stage is :paying and trip.now.payment() is some(payment) {

@@ -14,9 +14,10 @@ h2 {
 }
 
 .spots {
+  --spot-height: clamp(2.75rem, 9vmin, 5.5rem);
   position: relative;
   display: grid;
-  grid-template: repeat(2, clamp(2.75rem, 9vmin, 5.5rem)) / repeat(6, minmax(0, 1fr));
+  grid-template: repeat(2, var(--spot-height)) / repeat(6, minmax(0, 1fr));
   gap: 0.3rem;
   padding: 0.4rem 0.8rem 0.7rem;
   border-top: 0.6rem solid var(--dark-wood);
@@ -64,4 +65,12 @@ h2 {
 @media (orientation: portrait) and (min-width: 44rem) {
   h2 { width: 36% }
   .spots { grid-template: 4rem / repeat(12, minmax(0, 1fr)) }
+}
+
+/* In a short window the handle goes, so that the put-back cards stay in sight. */
+@media (orientation: portrait) and (max-height: 39.5rem),
+  (orientation: portrait) and (min-width: 28rem) and (max-height: 47rem),
+  (max-height: 22.4rem) {
+  h2 { display: none }
+  .spots { --spot-height: 2.5rem }
 }

@@ -8,6 +8,11 @@
 .shelf { display: grid }
 .next { display: grid; grid-template: minmax(0, 1fr) / minmax(0, 1fr); container-type: size; outline: none }
 
+@media (orientation: portrait) and (max-height: 39.5rem),
+  (orientation: portrait) and (min-width: 28rem) and (max-height: 47rem) {
+  .choose { grid-template-rows: auto minmax(11rem, 1fr) auto 6.5rem }
+}
+
 @media (orientation: landscape) {
   .choose { grid-template: auto auto minmax(4.5rem, 1fr) / minmax(0, 3fr) minmax(19rem, 2fr) }
   .top { grid-column: 1 / -1 }

@@ -1,5 +1,10 @@
-import test_tabs { BrowserTab, css, open_tab, wait }
-import ./helpers { figures, shopping_for }
+import test_tabs { BoundingBox, BrowserTab, css, open_tab, wait }
+import ./helpers { figures, load, move_on, open_setup, saved_trip, screens, shopping_for }
+import ./item { Item, Symbol, max_name_length }
+import ./purse { Purse }
+import ./sample
+import ./shelf { Shelf, place_count }
+import ./shop { Shop }
 
 with test_tabs
 
@@ -56,4 +61,95 @@ test "two tabs fill the same basket" {
   first.click("Add Banana")
   second.click("Take out Apple")
   expect figures(first)[0] == "$1.45" and figures(second)[0] == "$1.45"
+}
+
+fn pictures(tab: BrowserTab) -> List<BoundingBox> {
+  tab.bounding_boxes(css(".shelves .picture, .basket .picture"))
+}
+
+// Where each of the shelf's twelve pictures is when they all show, and then each of the basket's.
+fn find_homes(tab: BrowserTab) -> List<BoundingBox> {
+  var full = sample.shop()
+  for at in 0..place_count { full.tap(:add(at)) }
+  load(tab, full)
+  homes = pictures(tab)
+  expect homes.size == 2 * place_count
+  homes
+}
+
+fn expect_all_at_home(tab: BrowserTab, homes: [BoundingBox]) {
+  var on_shelf = List<BoundingBox>(), in_basket = List<BoundingBox>()
+  for at, place in saved_trip(tab).shelf.places {
+    if place.item is not none { on_shelf.push(homes[at]) }
+    if place.chosen > 0 { in_basket.push(homes[place_count + at]) }
+  }
+
+  expect pictures(tab) == on_shelf + in_basket
+}
+
+const widest_name = "W".repeat(max_name_length)
+const wordy_name = "My big red 🍓 jam donuts"
+
+// A whole row and a whole column are empty, the names are long, and her purse has 99 of everything.
+// Her basket is just short of overflowing.
+fn awkward_shop() -> Shop {
+  var stocked = Shelf(), full = Purse(:pounds)
+  names: List<(Int, Text)> = [
+    (1, widest_name),
+    (3, wordy_name),
+    (9, "i"),
+    (10, "عصير"),
+    (11, "Ball"),
+  ]
+  for (at, name) in names {
+    _ = stocked.stock(at, Item { name, symbol: Symbol.all[at], tint: :red, price: 9999 })
+    for _ in 0..(if at == 1 { 2 } else { 9 }) { stocked.add_one(at) }
+  }
+
+  for value in full.currency.values() { full.set_count(value, 99) }
+  Shop(stocked, full)
+}
+
+test "no picture moves for empty places, long names or large amounts" {
+  set_time_limit(240s)
+  (width, height) = screens[each(0..screens.size)]
+  tab = open_tab("/")
+  tab.resize(width, height)
+  homes = find_homes(tab)
+  load(tab, awkward_shop())
+  expect figures(tab) == ["£3799.62", "£49.50 left", "£3849.12"]
+  expect_all_at_home(tab, homes)
+  for target in ["Add {widest_name}", css(".way:first-child"), "Take out {wordy_name}"] {
+    move_on(tab, target)
+    expect_all_at_home(tab, homes)
+    expect not tab.overflows_horizontally(css("html"))
+  }
+}
+
+// Both of those screens scroll. In the last two windows hers has to as well, so it could come back
+// scrolled.
+test "no picture has moved when she comes back from paying or from the setup" {
+  set_time_limit(240s)
+  (width, height) = each((1024, 768), (768, 1024), (360, 640), (844, 390), (320, 500), (640, 280))
+  tab = open_tab("/")
+  tab.resize(width, height)
+  homes = find_homes(tab)
+  var no_pennies = sample.shop()
+  for at in [0, 1, 4, 8, 11] { no_pennies.tap(:add(at)) }
+  no_pennies.change_purse(:count(1, 0))
+  load(tab, no_pennies)
+
+  for label in ["Go and pay", "I paid", "Not paid yet", "Back"] { move_on(tab, label) }
+  expect_all_at_home(tab, homes)
+
+  open_setup(tab)
+  for label in ["Change Juice", "Take off the shelf", "One more $20 bill", "Back to shopping"] {
+    tab.click(label)
+  }
+
+  expect_all_at_home(tab, homes)
+
+  for label in ["Go and pay", "I paid", "Empty my basket", "Add Milk"] { move_on(tab, label) }
+  expect tab.is_visible("Add change")
+  expect_all_at_home(tab, homes)
 }

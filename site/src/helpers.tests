@@ -2,13 +2,19 @@ import json
 import test_tabs { BoundingBox, BrowserTab, css, open_tab, wait }
 import ./shop { Shop }
 
-// A laptop, and then a tablet and two phones, each held both ways.
+// A laptop, a tablet held both ways, a narrow window, and two phones held both ways. The last two
+// are what's left of a small phone inside a browser's bars.
 pub const screens: List<(Int, Int)> = [
-  (1280, 800), (1024, 768), (768, 1024), (390, 844), (844, 390), (360, 640), (640, 360),
+  (1280, 800), (1024, 768), (768, 1024), (600, 660), (390, 844), (844, 390), (360, 640), (640, 360),
+  (320, 548), (568, 320),
 ]
 
 // Puts this trip on the page, as if another tab had saved it.
 pub fn load(tab: BrowserTab, trip: Shop) { tab.store(:unsent, "picture-basket", json.encode(trip)) }
+
+pub fn saved_trip(tab: BrowserTab) -> Shop {
+  json.decode<Shop>(tab.stored(:unsent, "picture-basket") else panic("nothing has been saved"))
+}
 
 pub fn is_inside(inner: BoundingBox, outer: BoundingBox) -> Bool {
   inner.x >= outer.x

@@ -72,7 +72,7 @@ fn expect_all_in_sight(tab: BrowserTab, width: Int, height: Int) {
   }
 }
 
-test "she sees all four cards at once, except on the smallest phone held sideways" {
+test "she sees all four cards at once, except on a small phone held sideways" {
   set_time_limit(240s)
   tab = shopping_for(["Juice", "Chocolate", "Ice cream", "Ball"])
   for (width, height) in screens {
