@@ -55,6 +55,18 @@ test "a tap in the basket takes out just one" {
   expect figures(tab)[0] == "$1.20"
 }
 
+test "each picture adds and takes out its own thing, at its own spot in the basket" {
+  tab = open_tab("/")
+  for at, place in sample.shop().shelf.places {
+    thing = place.item else panic("the sample shelf is full")
+    picture = "[data-symbol={thing.symbol.name}]"
+    tab.click(css(".place:nth-child({at + 1}) {picture}"))
+    expect saved_trip(tab).shelf.chosen_things() == [(thing, 1)]
+    tab.click(css(".spot:nth-child({at + 1}) {picture}"))
+    expect saved_trip(tab) == sample.shop()
+  }
+}
+
 test "two tabs fill the same basket" {
   first = shopping_for(["Apple"])
   second = shopping_for(["Milk"])

@@ -1,5 +1,10 @@
 import test_tabs { css, wait }
-import ./helpers { faces, figures, move_on, shopping_for }
+import ./helpers { faces, figures, load, move_on, saved_trip, shopping_for }
+import ./item { Item, Symbol }
+import ./piles { Count, Pile }
+import ./purse { Purse }
+import ./shelf { Chosen, Shelf }
+import ./shop { Shop }
 
 with test_tabs
 
@@ -60,4 +65,68 @@ test "her things keep their own pictures at the counter" {
   expect tab.attribute(css(".request .picture"), "data-symbol") == "comic"
   move_on(tab, "I paid")
   expect tab.attribute(css(".mine .picture"), "data-symbol") == "comic"
+}
+
+test "a tab that missed her paying doesn't take the coins again" {
+  tab = shopping_for(["Apple"])
+  move_on(tab, "Go and pay")
+  var elsewhere = saved_trip(tab)
+  elsewhere.tap(:hand_over)
+  load(tab, elsewhere, is_heard: false)
+  move_on(tab, "I paid")
+  expect saved_trip(tab) == elsewhere and tab.is_visible("Not paid yet")
+}
+
+fn faces_of(currency: Currency, coins: [Pile]) -> Text {
+  coins.reversed().flat_map(pile => List.filled(pile.count, currency.face(pile.value))).join(" ")
+}
+
+// A full basket of these costs less than the five large notes that the test gives her.
+type Cheap = Int where 1 <= it <= 90
+
+test "the counter draws just the coins and the things that the rules give it" (
+  currency: Currency,
+  small_coins: [Count?; 4],
+  goods: [(Cheap, Chosen)?; 12],
+) {
+  set_time_limit(240s)
+  var stocked = Shelf(), hers = Purse(currency), total = 0
+  var things = List<Text>(), costs = List<Text>()
+  for at, good in goods {
+    (price, count) = good else continue
+    symbol = Symbol.all[at]
+    _ = stocked.stock(at, Item { name: symbol.title, symbol, tint: :red, price })
+    if count == 0 { continue }
+    for _ in 0..count { stocked.add_one(at) }
+    things.push("{count} × {symbol.title}")
+    costs.push(currency.write(count * price))
+    total += count * price
+  }
+
+  for i, count in small_coins { hers.set_count(currency.values()[i], count else 0) }
+  hers.set_count(2000, 5)
+  start = Shop(stocked, hers)
+  if total == 0 { return }
+  payment = start.payment() else panic("she can afford any of these baskets")
+
+  tab = shopping_for([])
+  load(tab, start)
+  expect faces(tab, ".my-purse") == faces_of(currency, hers.coins)
+  move_on(tab, "Go and pay")
+  expect faces(tab, ".give") == faces_of(currency, payment.coins)
+  expect tab.texts(css(".request li b")) == things and tab.texts(css(".request li span")) == costs
+  given = worth(payment.coins)
+  expect tab.texts(css(".sums p")) == [
+    "It comes to {currency.write(total)}.",
+    "I am giving you {currency.write(given)}.",
+    if given == total {
+      "I need no change."
+    } else {
+      "My change is {currency.write(given - total)}."
+    },
+  ]
+
+  move_on(tab, "I paid")
+  expect tab.texts(css(".mine li")) == things
+  expect saved_trip(tab).purse.money() == hers.money() - given
 }

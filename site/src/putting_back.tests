@@ -36,6 +36,7 @@ test "whenever one kind of thing is enough, it's offered alone, and no way is of
   basket = things.map(((value, count)) => Pile { value, count })
   found = ways(basket, money)
   expect Set.of(found).size == found.size
+  expect found.size <= basket.count(pile => pile.count > 0)
   for i, pile in basket {
     is_enough = pile.count > 0 and worth(basket) - pile.value * pile.count <= money
     expect is_enough == found.any(way => way[i].count == count_all(way))
