@@ -10,7 +10,9 @@ pub const screens: List<(Int, Int)> = [
 ]
 
 // Puts this trip on the page, as if another tab had saved it.
-pub fn load(tab: BrowserTab, trip: Shop, is_heard: Bool = true) { tab.store(:unsent, "picture-basket", json.encode(trip), is_heard: is_heard) }
+pub fn load(tab: BrowserTab, trip: Shop, is_heard: Bool = true) {
+  tab.store(:unsent, "picture-basket", json.encode(trip), is_heard: is_heard)
+}
 
 pub fn saved_trip(tab: BrowserTab) -> Shop {
   json.decode<Shop>(tab.stored(:unsent, "picture-basket") else panic("nothing has been saved"))
