@@ -1,5 +1,6 @@
 import test_tabs
-import ./helpers { faces, load, saved_trip, shopping_for }
+import ./helpers { faces, load, open_setup, saved_trip, shopping_for }
+import ./shop { Shop }
 
 with test_tabs
 
@@ -23,4 +24,75 @@ test "a tab that was asleep shows the coins that she has now, before she taps an
   load(tab, elsewhere, is_heard: false)
   tab.show()
   expect faces(tab, ".give") == "$1"
+}
+
+fn after(take shop: Shop, taps: [Tap]) -> Shop {
+  for next in taps { shop.tap(next) }
+  shop
+}
+
+fn recounted(take shop: Shop, change: PurseChange) -> Shop {
+  shop.change_purse(change)
+  shop
+}
+
+// She has no quarters, so an apple or a cookie brings her change.
+fn without_quarters() -> Shop { recounted(sample.shop(), :count(25, 0)) }
+
+// Other trips that another tab might have saved. In each, her purse is different too.
+fn newer_than(shown: Shop) -> List<Shop> {
+  var restocked = recounted(shown, :count(1, 0))
+  _ = restocked.stock(1, Item { name: "Cheese", symbol: :cheese, tint: :yellow, price: 35 })
+  next_trip = after(without_quarters(), [:add(5), :go_to_pay, :hand_over])
+  [restocked, recounted(shown, :count(100, 4)), recounted(shown, :currency(:euros)), next_trip]
+}
+
+// Presses a button that was drawn for `shown`, once for each newer trip and once with none.
+fn expect_it_acts_only_on(tab: test_tabs.BrowserTab, shown: Shop, button: Str) {
+  for newer in newer_than(shown) {
+    load(tab, newer)
+    up_to_date = tab.screen()
+    load(tab, shown)
+    load(tab, newer, is_heard: false)
+    helpers.move_on(tab, button)
+    expect saved_trip(tab) == newer and tab.screen() == up_to_date
+  }
+
+  load(tab, shown)
+  helpers.move_on(tab, button)
+  expect saved_trip(tab) != shown
+}
+
+test "each of her buttons acts on the trip that it was drawn for, and on no other" {
+  set_time_limit(120s)
+  choosing = after(without_quarters(), [:add(0)])
+  paying = after(choosing, [:go_to_pay])
+  paid = after(paying, [:hand_over])
+  tab = shopping_for([])
+  for (shown, button) in [
+    (copy choosing, "Add Banana"),
+    (copy choosing, "Take out Apple"),
+    (copy choosing, "Go and pay"),
+    (after(choosing, [:add(10), :add(11)]), "Put back 1 Comic"),
+    (copy paying, "Back"),
+    (copy paying, "I paid"),
+    (copy paid, "Not paid yet"),
+    (copy paid, "Empty my basket"),
+  ] {
+    expect_it_acts_only_on(tab, shown, button)
+  }
+}
+
+test "each of the purse's buttons acts on the purse that it was drawn for, and on no other" {
+  due_change = after(without_quarters(), [:add(0), :go_to_pay, :hand_over, :empty_basket])
+  tab = shopping_for([])
+  open_setup(tab)
+  for (shown, button) in [
+    (without_quarters(), "One more $1 bill"),
+    (without_quarters(), "One fewer 1¢ coin"),
+    (copy due_change, "Add these to her purse"),
+    (copy due_change, "I'll count it myself"),
+  ] {
+    expect_it_acts_only_on(tab, shown, button)
+  }
 }
