@@ -13,8 +13,15 @@ test "a save that can't be read is owned up to" {
 
 test "she can still shop when the device has no room to save" {
   tab = open_tab("/")
+  if each(false, true) {
+    for label in ["Add Ball", "Take out Ball"] { tab.click(label) }
+  }
+
   tab.set_storage_full(true)
   for name in ["Apple", "Milk"] { tab.click("Add {name}") }
+  expect figures(tab)[0] == "$1.70"
+  tab.hide()
+  tab.show()
   expect figures(tab)[0] == "$1.70"
 }
 

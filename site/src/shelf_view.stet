@@ -6,9 +6,7 @@ import ./trip
 
 // The name is said only if the tap was taken, so that what she hears is what happened.
 fn choose(at: Position, name: Str) {
-  total_before = trip.total
-  trip.tap(:add(at))
-  if trip.total > total_before { her_words.say_aloud(name) }
+  if trip.tap(:add(at)) { her_words.say_aloud(name) }
 }
 
 pub view ShelfView() {

@@ -17,8 +17,27 @@ pub live things = @now.shelf.chosen_things()
 pub live total = @now.shelf.total()
 pub live money = @now.purse.money()
 
-pub fn tap(what: Tap) {
-  if settle.running { settle() } else { @saved.change(it => it.tap(what)) }
+// A tab that's asleep doesn't hear of other tabs' changes, and mustn't wake up asking for old
+// coins.
+task catch_up {
+  loop {
+    await Window.wait_for(["visibilitychange"])
+    @saved.read_again()
+  }
+}
+
+// Returns whether it changed the trip. A tap means what was on her screen, so if another tab has
+// saved a different trip, she's shown that instead.
+pub fn tap(what: Tap) -> ignorable Bool {
+  shown = copy @now
+  is_taken = not settle.running and @saved.change(it => {
+    if it != shown { return false }
+    it.tap(what)
+    true
+  })
+
+  if not is_taken { settle() }
+  is_taken and @now != shown
 }
 
 // For a tap that changes what's under her finger. Others are ignored until she pauses, so that a
@@ -37,4 +56,8 @@ action settle() {
 // Returns false if it's refused because the thing is in her basket.
 pub fn stock(at: Position, item: Item?) -> Bool { @saved.change(it => it.stock(at, item)) }
 
-pub fn change_purse(change: PurseChange) { @saved.change(it => it.change_purse(change)) }
+// As with a tap, this does nothing to a purse that isn't the one on the screen.
+pub fn change_purse(change: PurseChange) {
+  shown = copy @now.purse
+  @saved.change(it => if it.purse == shown { it.change_purse(change) })
+}
