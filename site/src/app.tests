@@ -11,6 +11,15 @@ test "a save that can't be read is owned up to" {
   expect tab.is_visible("Please ask a grown-up")
 }
 
+test "the sample's coins don't become hers when she taps past that warning" {
+  tab = open_tab("/")
+  tab.store(:unsent, "picture-basket", `{"shelf":{"places":[]}}`)
+  tab.reload()
+  for label in ["OK", "Add Apple"] { move_on(tab, label) }
+  tab.reload()
+  expect figures(tab) == ["$0.60", "$0.60 too much", "$0.00"]
+}
+
 test "she can still shop when the device has no room to save" {
   tab = open_tab("/")
   if each(false, true) {
