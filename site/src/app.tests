@@ -1,5 +1,7 @@
+import json
 import test_tabs { open_tab }
-import ./helpers { figures, move_on, open_setup, shopping_for }
+import ./helpers { faces, figures, move_on, open_setup, shopping_for }
+import ./sample
 
 with test_tabs
 
@@ -18,6 +20,34 @@ test "the sample's coins don't become hers when she taps past that warning" {
   for label in ["OK", "Add Apple"] { move_on(tab, label) }
   tab.reload()
   expect figures(tab) == ["$0.60", "$0.60 too much", "$0.00"]
+}
+
+test "after a save is lost, she has only the coins that a grown-up counts, whoever acts first" {
+  whole = json.encode(sample.shop())
+  damaged = each(whole[..whole.size / 2].text(), whole.replace(`"value":25`, `"value":24`))
+  tab = open_tab("/")
+  tab.store(:unsent, "picture-basket", damaged)
+  tab.reload()
+  move_on(tab, "OK")
+  expect faces(tab, ".my-purse") == ""
+
+  first = each("her tap", "a price", "a count")
+  if first == "her tap" {
+    for label in ["Add Apple", "Take out Apple"] { tab.click(label) }
+  } else {
+    open_setup(tab)
+    if first == "a count" {
+      tab.click("One more 5¢ coin")
+    } else {
+      tab.click("Change Apple")
+      tab.type("Price ($)", "0.65")
+      tab.click("Save")
+    }
+  }
+
+  tab.reload()
+  expect faces(tab, ".my-purse") == if first == "a count" { "5¢" } else { "" }
+  expect tab.stored(:unsent, "picture-basket.unread") == damaged
 }
 
 test "she can still shop when the device has no room to save" {
