@@ -83,7 +83,6 @@ view HerScreen() {
   }
 }
 
-// The sample stands in for a save that can't be read, and its coins mustn't pass for hers.
 view LostSetup() {
   var is_read = false
 
@@ -91,7 +90,7 @@ view LostSetup() {
     <dialog.AlertDialog aria-labelledby="lost-title" on.close={@is_read = true}>
       <h2 id="lost-title">"Please ask a grown-up"</h2>
       <p>
-        "The saved shelf and purse couldn't be read. These are only examples, so set them up again before shopping."
+        "The saved shelf and purse couldn't be read. This shelf is only an example, so set it up and count her purse again before shopping."
       </p>
       <footer><button class="primary" on.click={@is_read = true}>"OK"</button></footer>
     </dialog.AlertDialog>

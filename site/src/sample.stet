@@ -13,14 +13,19 @@ const goods: List<(Symbol, Price)> = [
 
 const coins: List<(Int, Count)> = [(1, 5), (5, 3), (10, 3), (25, 2), (100, 3)]
 
-pub fn shop() -> Shop {
-  var shelf = Shelf(), purse = Purse(:dollars)
+pub fn shop_without_money() -> Shop {
+  var shelf = Shelf()
   for at, (symbol, price) in goods {
     _ = shelf.stock(at, Item { name: symbol.title, symbol, tint: symbol.usual_tint, price })
   }
 
+  Shop(shelf, Purse(:dollars))
+}
+
+pub fn shop() -> Shop {
+  var purse = Purse(:dollars)
   for (value, count) in coins { purse.set_count(value, count) }
-  Shop(shelf, purse)
+  Shop(shop_without_money().shelf, purse)
 }
 
 expect shop().purse.money() == 400

@@ -3,14 +3,16 @@ import storage
 import ./item { Item }
 import ./sample
 import ./shelf { Position }
-import ./shop { PurseChange, Tap }
+import ./shop { PurseChange, Shop, Tap }
 
 const settling_time = 600ms
 
 live saved = storage.slot("picture-basket", sample.shop(), area: :unsent)
 
-pub live now = @saved.value
 pub live is_unreadable = @saved.is_unreadable
+
+// The sample stands in for a save that can't be read, but its coins mustn't pass for hers.
+pub live now = if @is_unreadable { sample.shop_without_money() } else { @saved.value }
 pub live places = @now.shelf.places
 pub live currency = @now.purse.currency
 pub live things = @now.shelf.chosen_things()
@@ -30,14 +32,15 @@ task catch_up {
 // saved a different trip, she's shown that instead.
 pub fn tap(what: Tap) -> ignorable Bool {
   shown = copy @now
-  is_taken = not settle.running and @saved.change(it => {
-    if it != shown { return false }
-    it.tap(what)
-    true
-  })
+  var next = newest()
+  if settle.running or next != shown {
+    settle()
+    return false
+  }
 
-  if not is_taken { settle() }
-  is_taken and @now != shown
+  next.tap(what)
+  @saved.set(next)
+  next != shown
 }
 
 // For a tap that changes what's under her finger. Others are ignored until she pauses, so that a
@@ -54,10 +57,24 @@ action settle() {
 }
 
 // Returns false if it's refused because the thing is in her basket.
-pub fn stock(at: Position, item: Item?) -> Bool { @saved.change(it => it.stock(at, item)) }
+pub fn stock(at: Position, item: Item?) -> Bool {
+  var next = newest()
+  if not next.stock(at, item) { return false }
+  @saved.set(next)
+  true
+}
 
 // As with a tap, this does nothing to a purse that isn't the one on the screen.
 pub fn change_purse(change: PurseChange) {
   shown = copy @now.purse
-  @saved.change(it => if it.purse == shown { it.change_purse(change) })
+  var next = newest()
+  if next.purse != shown { return }
+  next.change_purse(change)
+  @saved.set(next)
+}
+
+// Changes start from this, since the slot's own `change` would start from the sample's coins.
+fn newest() -> Shop {
+  @saved.read_again()
+  @now
 }
