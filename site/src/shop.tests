@@ -65,3 +65,13 @@ test "every cent is in her purse, due as change or spent, and the trip reads bac
 
   expect json.try_decode<Shop>(json.encode(shop)) == shop
 }
+
+test "going back after her change was confirmed doesn't make her pay again" {
+  var shop = sample.shop()
+  shop.change_purse(:count(25, 0))
+  for tap in [Tap.add(apple), :go_to_pay, :hand_over] { shop.tap(tap) }
+  shop.change_purse(:add_change)
+  expect shop.purse.money() == 350 - 60
+  for tap in [Tap.go_back, :hand_over] { shop.tap(tap) }
+  expect shop.purse.money() + shop.purse.uncounted_change == 350 - 60
+}
