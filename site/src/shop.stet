@@ -143,6 +143,12 @@ pub fn Shop.tap(edit self, tap: Tap) {
     @purse.all_she_has() == (old @purse).all_she_has() - sum_of(@shelf.basket())
   }
 
+  // She never pays twice for one basket. If it stops being paid for, either she has emptied it or
+  // she has the purse back that she paid from.
+  claim if old @stage is :paid(receipt) and @stage is not :paid(_) {
+    sum_of(@shelf.basket()) == 0 or receipt.purse_before == @purse
+  }
+
   claim @stage == (old self).stage_after(tap)
 
   match (copy @stage, tap) {
