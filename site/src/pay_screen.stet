@@ -48,7 +48,7 @@ pub view DoneScreen(receipt: Receipt) {
     </section>
     <Change currency={receipt.currency} change={receipt.change}/>
     <footer>
-      <button class="big" on.click={trip.move_on(:go_back)}>
+      <button class="big" disabled={receipt.purse_before is none} on.click={trip.move_on(:go_back)}>
         <Icon name={icons.arrow_left}/>"Not paid yet"
       </button>
     </footer>

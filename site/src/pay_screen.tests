@@ -1,5 +1,5 @@
 import test_tabs { css, wait }
-import ./helpers { faces, figures, load, move_on, saved_trip, shopping_for }
+import ./helpers { faces, figures, load, move_on, open_setup, saved_trip, shopping_for }
 import ./item { Item, Symbol }
 import ./piles { Count, Pile }
 import ./purse { Purse }
@@ -43,6 +43,17 @@ test "going all the way back leaves her basket and her money as they were" {
   tab = shopping_for(["Comic"])
   for label in ["Go and pay", "I paid", "Not paid yet", "Back"] { move_on(tab, label) }
   expect figures(tab) == ["$2.50", "$1.50 left", "$4.00"]
+}
+
+test "she can take back \"I paid\" only until a grown-up has seen to her purse" {
+  tab = shopping_for(["Comic"])
+  for label in ["Go and pay", "I paid"] { move_on(tab, label) }
+  expect tab.is_enabled("Not paid yet")
+  open_setup(tab)
+  for label in ["One more $5 bill", "Back to shopping"] { tab.click(label) }
+  expect tab.is_disabled("Not paid yet")
+  move_on(tab, "Empty my basket")
+  expect figures(tab) == ["$0.00", "$6.50 left", "$6.50"]
 }
 
 test "a run of quick taps doesn't carry her past a screen" {

@@ -9,7 +9,7 @@ import ./putting_back { is_just_enough, keeps_if_affordable }
 import ./shelf { Position, Shelf, max_chosen, place_count }
 
 // `purse_before` lets her take back a mistaken "I paid". It's none once a grown-up has changed the
-// purse, since their count is the newer one.
+// purse, which settles the payment: their count is the newer one, and mustn't be undone.
 pub data Receipt { currency: Currency, change: Size, purse_before: Purse? }
 pub type Stage = choosing | paying | paid(Receipt)
 pub Stage is Json
@@ -87,7 +87,7 @@ spec fn Shop.stage_after(self, tap: Tap) -> Stage {
     (:choosing, :go_to_pay) => @stage_with(@purse)
     (:paying, :hand_over) if @payment() is some(shown) =>
       :paid(Receipt { currency: @purse.currency, change: shown.change, purse_before: @purse })
-    (:paid(receipt), :go_back) => @stage_with(receipt.purse_before else @purse)
+    (:paid(receipt), :go_back) if receipt.purse_before is some(before) => @stage_with(before)
     (:paying, :go_back) | (:paid(_), :empty_basket) => :choosing
     else => @stage
   }
@@ -158,8 +158,8 @@ pub fn Shop.tap(edit self, tap: Tap) {
     (:choosing, :go_to_pay) => @pay_if_able()
     (:paying, :go_back) => @stage = :choosing
     (:paying, :hand_over) => @hand_over()
-    (:paid(receipt), :go_back) => {
-      if receipt.purse_before is some(purse) { @purse = purse }
+    (:paid(receipt), :go_back) if receipt.purse_before is some(purse) => {
+      @purse = purse
       @pay_if_able()
     }
     (:paid(_), :empty_basket) => {

@@ -34,7 +34,7 @@ test "going back doesn't undo a grown-up's newer count" {
   var shop = after([:add(comic), :go_to_pay, :hand_over])
   shop.change_purse(:count(100, 0))
   shop.tap(:go_back)
-  expect shop.purse.money() == 50 and shop.stage is :choosing
+  expect shop.purse.money() == 50 and shop.stage is :paid(_)
 }
 
 test "a price that turns out too high sends her back to choose, with her basket whole" {
