@@ -1,5 +1,5 @@
 import json
-import test_tabs { open_tab }
+import test_tabs { css, open_tab, wait }
 import ./helpers { faces, figures, move_on, open_setup, shopping_for }
 import ./sample
 
@@ -48,6 +48,38 @@ test "after a save is lost, she has only the coins that a grown-up counts, whoev
   tab.reload()
   expect faces(tab, ".my-purse") == if first == "a count" { "5¢" } else { "" }
   expect tab.stored(:unsent, "picture-basket.unread") == damaged
+}
+
+test "however a dialog over her screen closes, her taps wait until she has paused" {
+  (steps, button) =
+    each((0, "Add Apple"), (1, "Take out Comic"), (2, "I paid"), (3, "Empty my basket"))
+
+  tab = open_tab("/")
+  for label in ["Add Comic", "Go and pay", "I paid"][..steps] { move_on(tab, label) }
+  way_out = each("Go back", "escape", "outside", "OK")
+  if way_out == "OK" {
+    if steps > 0 { return }
+    tab.store(:unsent, "picture-basket", "damaged")
+  } else {
+    tab.click("Set up")
+  }
+
+  wait(1s)
+  match way_out {
+    "escape" => tab.press("escape")
+    "outside" => {
+      tab.point_at(css("dialog"), -20.0, -20.0)
+      tab.pointer_down()
+      tab.pointer_up()
+    }
+    else => tab.click(way_out)
+  }
+
+  before = tab.stored(:unsent, "picture-basket")
+  move_on(tab, button)
+  expect tab.stored(:unsent, "picture-basket") == before
+  tab.click(button)
+  expect tab.stored(:unsent, "picture-basket") != before
 }
 
 test "she can still shop when the device has no room to save" {
