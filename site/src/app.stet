@@ -42,6 +42,11 @@ type Side = hers | at_gate | setup
 view Page() {
   var side = Side.hers
 
+  fn close_gate() {
+    @side = :hers
+    trip.settle()
+  }
+
   <div class="app light">
     <header>
       <h1>"My Picture Shopping Basket"</h1>
@@ -61,7 +66,7 @@ view Page() {
     </main>
     if trip.is_unreadable { <LostSetup/> }
     if @side is :at_gate {
-      <Gate on.pass={@side = :setup} on.close={@side = :hers}/>
+      <Gate on.pass={@side = :setup} on.close={close_gate()}/>
     }
   </div>
 }
@@ -86,13 +91,18 @@ view HerScreen() {
 view LostSetup() {
   var is_read = false
 
+  fn close() {
+    @is_read = true
+    trip.settle()
+  }
+
   if not @is_read {
-    <dialog.AlertDialog aria-labelledby="lost-title" on.close={@is_read = true}>
+    <dialog.AlertDialog aria-labelledby="lost-title" on.close={close()}>
       <h2 id="lost-title">"Please ask a grown-up"</h2>
       <p>
         "The saved shelf and purse couldn't be read. This shelf is only an example, so set it up and count her purse again before shopping."
       </p>
-      <footer><button class="primary" on.click={@is_read = true}>"OK"</button></footer>
+      <footer><button class="primary" on.click={close()}>"OK"</button></footer>
     </dialog.AlertDialog>
   }
 }

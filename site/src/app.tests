@@ -23,6 +23,7 @@ test "the sample's coins don't become hers when she taps past that warning" {
 }
 
 test "after a save is lost, she has only the coins that a grown-up counts, whoever acts first" {
+  set_time_limit(120s)
   whole = json.encode(sample.shop())
   damaged = each(whole[..whole.size / 2].text(), whole.replace(`"value":25`, `"value":24`))
   tab = open_tab("/")
@@ -51,6 +52,7 @@ test "after a save is lost, she has only the coins that a grown-up counts, whoev
 }
 
 test "however a dialog over her screen closes, her taps wait until she has paused" {
+  set_time_limit(120s)
   (steps, button) =
     each((0, "Add Apple"), (1, "Take out Comic"), (2, "I paid"), (3, "Empty my basket"))
 

@@ -43,14 +43,15 @@ pub fn tap(what: Tap) -> ignorable Bool {
   next != shown
 }
 
-// For a tap that changes what's under her finger. Others are ignored until she pauses, so that a
-// run of taps can't land on something that she hasn't seen yet.
+// For a tap that changes what's under her finger.
 pub fn move_on(what: Tap) {
   tap(what)
   settle()
 }
 
-action settle() {
+// Her taps are ignored until she pauses, so that a run of them can't land on something that she
+// hasn't seen yet.
+pub action settle() {
   restart if running
 
   await sleep(settling_time)
