@@ -24,6 +24,14 @@ test "a count that makes no sense isn't taken" {
   }
 }
 
+test "a count that's rubbed out means that she has none" {
+  tab = shopping_for([])
+  open_setup(tab)
+  tab.type("Number of $1 bills", "")
+  tab.click("Back to shopping")
+  expect figures(tab)[2] == "$1.00"
+}
+
 test "the currency changes only after a yes, and her basket stays" {
   tab = shopping_for(["Juice"])
   open_setup(tab)
