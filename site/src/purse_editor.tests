@@ -32,6 +32,28 @@ test "a count that's rubbed out means that she has none" {
   expect figures(tab)[2] == "$1.00"
 }
 
+test "a grown-up who types over a count either changes it, or is told that it wasn't taken" {
+  (typed, meant) = each(
+    ("", some(0)),
+    (" ", some(0)),
+    ("0", some(0)),
+    (" 07 ", some(7)),
+    ("99", some(99)),
+    ("100", none),
+    ("-1", none),
+    ("1.5", none),
+    ("none", none),
+  )
+
+  tab = shopping_for([])
+  open_setup(tab)
+  tab.type("Number of $1 bills", typed)
+  if each(false, true) { tab.press("tab") }
+  tab.click("Back to shopping")
+  expect figures(tab)[2] == "${(meant else 3) + 1}.00"
+  expect tab.is_visible("Dismiss") == (meant is none)
+}
+
 test "the currency changes only after a yes, and her basket stays" {
   tab = shopping_for(["Juice"])
   open_setup(tab)
