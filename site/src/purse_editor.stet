@@ -52,11 +52,12 @@ view Counter(pile: Pile) {
       >
         <Icon name={icons.minus}/>
       </button>
+      // It's an optional so that a blank is heard, and counts as none of that coin.
       <input
         inputmode="numeric"
         aria-label="Number of {@name}s"
-        value={pile.count}
-        on.change={set_count(value)}
+        value={some(pile.count)}
+        on.change={set_count(value else 0)}
       />
       <button
         class="icon"
