@@ -1,5 +1,5 @@
-import test_tabs { css, wait }
-import ./helpers { faces, figures, load, move_on, open_setup, saved_trip, shopping_for }
+import test_tabs { BoundingBox, BrowserTab, css, wait }
+import ./helpers { faces, figures, is_inside, load, move_on, open_setup, saved_trip, shopping_for }
 import ./item { Item, Symbol }
 import ./piles { Count, Pile }
 import ./purse { Purse }
@@ -140,4 +140,19 @@ test "the counter draws just the coins and the things that the rules give it" (
   move_on(tab, "I paid")
   expect tab.texts(css(".mine li")) == things
   expect saved_trip(tab).purse.money() == hers.money() - given
+}
+
+// She might never think to scroll, and would then hand over too little.
+fn expect_coins_in_sight(tab: BrowserTab, width: Int, height: Int) {
+  screen = BoundingBox { x: 0.0, y: 0.0, width: F64(width), height: F64(height) }
+  coins = tab.bounding_boxes(css(".give .coin"))
+  expect coins.count(coin => is_inside(coin, screen)) == coins.size
+  expect coins.all(coin => coin.width >= 16.0)
+}
+
+test "on a phone held sideways, she sees all sixteen coins that make her $4.00" {
+  tab = shopping_for(["Comic", "Ball"])
+  tab.resize(568, 320)
+  move_on(tab, "Go and pay")
+  expect_coins_in_sight(tab, 568, 320)
 }
