@@ -1,5 +1,8 @@
+import random
 import test_tabs { BoundingBox, BrowserTab, css, wait }
-import ./helpers { faces, figures, is_inside, load, move_on, open_setup, saved_trip, shopping_for }
+import ./helpers {
+  faces, figures, is_inside, load, move_on, open_setup, saved_trip, screens, shopping_for,
+}
 import ./item { Item, Symbol }
 import ./piles { Count, Pile }
 import ./purse { Purse }
@@ -155,4 +158,42 @@ test "on a phone held sideways, she sees all sixteen coins that make her $4.00" 
   tab.resize(568, 320)
   move_on(tab, "Go and pay")
   expect_coins_in_sight(tab, 568, 320)
+}
+
+// She's at the counter with this many kinds of thing, which take every one of these coins.
+fn paying_with(currency: Currency, coins: [Int], kinds: Int) -> Shop {
+  var hers = Purse(currency), stocked = Shelf()
+  for value in coins { hers.set_count(value, coins.count(other => other == value)) }
+  for at in 0..kinds {
+    price = (coins.sum() + at) / kinds
+    symbol = Symbol.all[at]
+    _ = stocked.stock(at, Item { name: symbol.title, symbol, tint: :red, price })
+    stocked.add_one(at)
+  }
+
+  var shop = Shop(stocked, hers)
+  shop.tap(:go_to_pay)
+  shop
+}
+
+test "up to twenty coins and notes are all in sight on any screen, however long her request is" {
+  set_time_limit(240s)
+  (width, height) = screens[each(0..screens.size)]
+  tab = shopping_for([])
+  tab.resize(width, height)
+  var dice = random.new(width * height)
+  for currency in Currency.all {
+    values = currency.values()
+    for (coins, kinds) in [
+      (List.filled(1, 500), 12),
+      (List.filled(20, 1), 1),
+      (List.filled(20, 2000), 12),
+      (List.filled_by(1 + dice.below(20), _ => Int(values[3 + dice.below(values.size - 3)])), 6),
+      (List.filled_by(20, _ => Int(values[dice.below(values.size)])), 6),
+    ] {
+      load(tab, paying_with(currency, coins, kinds))
+      expect tab.count(css(".give .coin")) == coins.size
+      expect_coins_in_sight(tab, width, height)
+    }
+  }
 }
