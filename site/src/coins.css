@@ -14,6 +14,5 @@
   stroke-linejoin: round;
 }
 
-.note { --width: 54 }
 .rim { stroke-width: 2; stroke-opacity: 0.35 }
 text { fill: var(--ink); stroke: none; font-weight: 700; text-anchor: middle }

@@ -48,10 +48,21 @@ table note_color(currency: Currency, value: Value) -> Literal {
   :euros   | _    => "#b5cdea"
 }
 
+// In millimeters. A note is drawn smaller than it is, and no taller than the largest coin.
+const note_width = 54
+
+// How many millimeters these would take in a single row, with the gap that coins.css leaves.
+pub fn row_length(currency: Currency, piles: [Pile]) -> Int {
+  piles.sum(pile => {
+    width = if currency.is_note(pile.value) { note_width } else { design(currency, pile.value).0 }
+    pile.count * (width + 3)
+  })
+}
+
 // The CSS variable --mm says how large a millimeter is drawn.
 pub view Coin(currency: Currency, value: Value) {
   if currency.is_note(value) {
-    <svg class="coin note" viewBox="0 0 200 100" role="img" aria-label={currency.coin_name(value)}>
+    <svg class="coin" viewBox="0 0 200 100" role="img" aria-label={currency.coin_name(value)} style.--width="{note_width}">
       <rect x="2" y="2" width="196" height="96" rx="8" fill={note_color(currency, value)}/>
       <rect class="rim" x="12" y="12" width="176" height="76" rx="4" fill="none"/>
       <path class="rim" d="M32 38l9 12-9 12-9-12zM168 38l9 12-9 12-9-12z" fill="none"/>

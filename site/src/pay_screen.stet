@@ -1,6 +1,6 @@
 // The two screens at the counter: paying, and having paid.
 import icons { Icon }
-import ./coins { Coins }
+import ./coins { Coins, row_length }
 import ./money { Currency }
 import ./paying { Payment, likely_change }
 import ./picture { Picture }
@@ -14,7 +14,9 @@ pub view PayScreen(payment: Payment) {
     <div class="money">
       <section class="give">
         <h2><Icon name={icons.hand_coins}/>"I give {trip.currency.write(worth(payment.coins))}"</h2>
-        <div class="tray"><Coins currency={trip.currency} piles={payment.coins}/></div>
+        <div class="tray" style.--length="{row_length(trip.currency, payment.coins)}">
+          <Coins currency={trip.currency} piles={payment.coins}/>
+        </div>
       </section>
       <Change currency={trip.currency} change={payment.change}/>
     </div>
