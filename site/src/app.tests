@@ -98,6 +98,16 @@ test "she can still shop when the device has no room to save" {
   expect figures(tab)[0] == "$1.70"
 }
 
+test "a grown-up can count her purse again when the save is lost and there's no room for another" {
+  tab = open_tab("/")
+  tab.store(:unsent, "picture-basket", "damaged")
+  tab.set_storage_full(true)
+  tab.click("OK")
+  open_setup(tab)
+  for _ in 0..2 { tab.click("One more $5 bill") }
+  expect tab.texts(css(".summary b")) == ["She has $10.00"]
+}
+
 test "a thing that she chooses while a grown-up is editing it stays as she chose it" {
   theirs = open_tab("/")
   open_setup(theirs)
