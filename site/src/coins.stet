@@ -62,7 +62,13 @@ pub fn row_length(currency: Currency, piles: [Pile]) -> Int {
 // The CSS variable --mm says how large a millimeter is drawn.
 pub view Coin(currency: Currency, value: Value) {
   if currency.is_note(value) {
-    <svg class="coin" viewBox="0 0 200 100" role="img" aria-label={currency.coin_name(value)} style.--width="{note_width}">
+    <svg
+      class="coin"
+      viewBox="0 0 200 100"
+      role="img"
+      aria-label={currency.coin_name(value)}
+      style.--width="{note_width}"
+    >
       <rect x="2" y="2" width="196" height="96" rx="8" fill={note_color(currency, value)}/>
       <rect class="rim" x="12" y="12" width="176" height="76" rx="4" fill="none"/>
       <path class="rim" d="M32 38l9 12-9 12-9-12zM168 38l9 12-9 12-9-12z" fill="none"/>

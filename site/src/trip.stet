@@ -12,7 +12,9 @@ live saved = storage.slot("picture-basket", sample.shop(), area: :unsent)
 pub live is_unreadable = @saved.is_unreadable
 
 // The sample stands in for a save that can't be read, but its coins mustn't pass for hers.
-pub live now = @saved.found else if @is_unreadable { sample.shop_without_money() } else { sample.shop() }
+pub live now = @saved.found
+  else if @is_unreadable { sample.shop_without_money() } else { sample.shop() }
+
 pub live places = @now.shelf.places
 pub live currency = @now.purse.currency
 pub live things = @now.shelf.chosen_things()
