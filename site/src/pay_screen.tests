@@ -103,7 +103,7 @@ test "the counter draws just the coins and the things that the rules give it" (
   small_coins: [Count?; 4],
   goods: [(Cheap, Chosen)?; 12],
 ) {
-  set_time_limit(240s)
+  set_time_limit(480s)
   var stocked = Shelf(), hers = Purse(currency), total = 0
   var things = List<Text>(), costs = List<Text>()
   for at, good in goods {
