@@ -120,7 +120,7 @@ test "a thing that she chooses while a grown-up is editing it stays as she chose
 }
 
 test "her change stays in the currency that she paid in" {
-  tab = shopping_for(["Chips"])
+  tab = shopping_for(["Cookie"])
   for label in ["Go and pay", "I paid", "Empty my basket"] { move_on(tab, label) }
   for label in ["Add Apple", "Go and pay", "I paid"] { move_on(tab, label) }
   open_setup(tab, button: "Add change")

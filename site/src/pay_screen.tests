@@ -16,18 +16,24 @@ test "she's shown the coins to give, and a request that lists her things" {
   move_on(tab, "Go and pay")
   tab.reload()
   expect tab.texts(css("[aria-current]")) == ["Pay"]
-  expect faces(tab, ".give") == "$1 $1 10¢ 5¢ 1¢ 1¢ 1¢ 1¢"
-  expect tab.texts(css(".money h2")) == ["I give $2.19", "Just right. No change."]
+  expect faces(tab, ".give") == "$1 $1 10¢ 10¢"
+  expect tab.texts(css(".money h2")) == ["I give $2.20", "I get back $0.01"]
   expect tab.texts(css(".request li b, .request li span"))
     == ["2 × Apple", "$1.20", "1 × Chips", "$0.99"]
   expect tab.texts(css(".sums p"))
-    == ["It comes to $2.19.", "I am giving you $2.19.", "I need no change."]
+    == ["It comes to $2.19.", "I am giving you $2.20.", "My change is $0.01."]
 }
 
 test "a second trip uses only the coins that are left, and states the change" {
-  tab = shopping_for(["Chips"])
-  for label in ["Go and pay", "I paid", "Empty my basket"] { move_on(tab, label) }
-  expect figures(tab) == ["$0.00", "$3.01 left", "$3.01"]
+  tab = shopping_for(["Cookie"])
+  move_on(tab, "Go and pay")
+  expect faces(tab, ".give") == "25¢ 25¢ 10¢ 10¢ 5¢"
+  expect tab.texts(css(".money h2")) == ["I give $0.75", "Just right. No change."]
+  expect tab.texts(css(".sums p"))
+    == ["It comes to $0.75.", "I am giving you $0.75.", "I need no change."]
+
+  for label in ["I paid", "Empty my basket"] { move_on(tab, label) }
+  expect figures(tab) == ["$0.00", "$3.25 left", "$3.25"]
 
   tab.click("Add Apple")
   move_on(tab, "Go and pay")
@@ -39,7 +45,7 @@ test "a second trip uses only the coins that are left, and states the change" {
   move_on(tab, "I paid")
   expect tab.texts(css(".mine li")) == ["1 × Apple"] and tab.is_visible("I get back $0.40")
   move_on(tab, "Empty my basket")
-  expect faces(tab, ".my-purse") == "$1 $1 1¢"
+  expect faces(tab, ".my-purse") == "$1 $1 10¢ 5¢ 5¢ 1¢ 1¢ 1¢ 1¢ 1¢"
 }
 
 test "going all the way back leaves her basket and her money as they were" {

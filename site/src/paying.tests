@@ -1,5 +1,6 @@
 import random
 import ./money { Currency }
+import ./sample
 
 fn piles_of(pairs: [(Value, Count)]) -> List<Pile> {
   pairs.map(((value, count)) => Pile { value, count })
@@ -30,6 +31,29 @@ test "she can spend her last cent, and no more" {
   expect paid([], 1) is none
 }
 
+test "the sample purse pays with up to five pieces, or with as few as cover the price" {
+  purse = sample.shop().purse.coins[..5].map(pile => (pile.value, pile.count))
+  expect paid(purse, 99) == some(([0, 0, 0, 0, 1], 1))
+  expect paid(purse, 75) == some(([0, 1, 2, 2, 0], 0))
+  expect paid(purse, 175) == some(([0, 0, 0, 0, 2], 25))
+  expect paid(purse, 374) == some(([0, 1, 2, 2, 3], 1))
+}
+
+test "a bill is better than 99 pennies, unless they're all that she has" {
+  expect paid([(1, 99), (100, 1)], 99) == some(([0, 1], 1))
+  expect paid([(1, 99), (100, 0)], 99) == some(([99, 0], 0))
+}
+
+test "five coins are better than change, and six aren't" {
+  expect paid([(10, 6), (500, 1)], 50) == some(([5, 0], 0))
+  expect paid([(10, 6), (500, 1)], 60) == some(([0, 1], 440))
+  expect paid([(20, 3), (50, 1), (100, 1)], 60) == some(([3, 0, 0], 0))
+}
+
+test "a tie goes to the larger coin" {
+  expect paid([(5, 2), (20, 3), (50, 1)], 60) == some(([2, 0, 1], 0))
+}
+
 test "change is counted out from the largest coin down" {
   expect likely_change([1, 5, 10, 25], 68) == piles_of([(1, 3), (5, 1), (10, 1), (25, 2)])
   expect likely_change([5, 10], 3) is none
@@ -53,16 +77,31 @@ fn fewest_coins(purse: [Pile]) -> List<Int?> {
   fewest
 }
 
-// The least sum that covers the price, and how many coins it takes.
-fn best_handful(fewest: [Int?], price: Int) -> (Int, Int)? {
-  for sum in price..fewest.size {
-    if fewest[sum] is some(coins) { return (sum, coins) }
+// For each price, the fewest coins that cover it, whatever the change.
+fn fewest_to_cover(fewest: [Int?]) -> List<Int> {
+  var covering = fewest.map(coins => coins else Int.max_value())
+  for sum in reverse 1..covering.size { covering[sum - 1] = min(covering[sum - 1], covering[sum]) }
+  covering
+}
+
+type Model { fewest: List<Int?>, to_cover: List<Int> }
+
+fn Model.new(purse: [Pile]) -> Model {
+  fewest = fewest_coins(purse)
+  Model { to_cover: fewest_to_cover(fewest), fewest }
+}
+
+// The least sum that covers the price within her allowance, and how many coins it takes.
+fn Model.best_handful(self, price: Int) -> (Int, Int)? {
+  allowance = max(5, try @to_cover.get(price))
+  for sum in price..@fewest.size {
+    if @fewest[sum] is some(coins) and coins <= allowance { return (sum, coins) }
   }
 
   none
 }
 
-fn handful(purse: [Pile], price: Int) -> (Int, Int)? {
+fn given(purse: [Pile], price: Int) -> (Int, Int)? {
   pay(purse, price).map(payment => (worth(payment.coins), count_all(payment.coins)))
 }
 
@@ -70,7 +109,7 @@ type Few = Int where 0 <= it <= 7
 type SmallPrice = Int where 0 <= it <= 3000
 
 // A none is a coin that she has none of, since it's the gaps in a purse that make paying hard.
-test "no handful is nearer the price, or as near with fewer coins" (
+test "no handful within her allowance is nearer the price, or as near with fewer coins" (
   currency: Currency,
   counts: [Few?; 11],
   prices: [SmallPrice; 8],
@@ -78,8 +117,8 @@ test "no handful is nearer the price, or as near with fewer coins" (
   set_time_limit(120s)
   values = currency.values()
   purse = List.filled_by(values.size, i => Pile { value: values[i], count: counts[i] else 0 })
-  fewest = fewest_coins(purse)
-  for price in prices { expect handful(purse, price) == best_handful(fewest, price) }
+  model = Model(purse)
+  for price in prices { expect given(purse, price) == model.best_handful(price) }
 }
 
 // Generated numbers lean toward small ones, so this draws its own from a seed.
@@ -94,17 +133,16 @@ test "nor with up to 99 of each coin, at prices up to all that she has" (
     purse.push(Pile { value, count: counts[dice.below(counts.size)] })
   }
 
-  fewest = fewest_coins(purse)
-  for limit in [100, 1000, 10_000, fewest.size] {
+  model = Model(purse)
+  for limit in [100, 1000, 10_000, model.fewest.size] {
     for _ in 0..10 {
       price = dice.below(limit)
-      expect handful(purse, price) == best_handful(fewest, price)
+      expect given(purse, price) == model.best_handful(price)
     }
   }
 }
 
-// This is where `cover` leans hardest on its shortcut, since the small coins could stand in for any
-// number of the large ones.
+// Here the small coins could stand in for any number of the large ones.
 test "nor with 99 of one coin and some of a larger one, at each price where the answer changes" {
   set_time_limit(120s)
   values = Currency.all[each(0..Currency.all.size)].values()
@@ -112,10 +150,10 @@ test "nor with 99 of one coin and some of a larger one, at each price where the 
   for i, small in values {
     for large in values[i + 1..] {
       purse = piles_of([(small, 99), (large, count)])
-      fewest = fewest_coins(purse)
-      for sum, coins in fewest {
+      model = Model(purse)
+      for sum, coins in model.fewest {
         if coins is none { continue }
-        for price in [sum, sum + 1] { expect handful(purse, price) == best_handful(fewest, price) }
+        for price in [sum, sum + 1] { expect given(purse, price) == model.best_handful(price) }
       }
     }
   }
@@ -125,15 +163,26 @@ test "nor with the fullest purse" {
   set_time_limit(120s)
   values = Currency.all[each(0..Currency.all.size)].values()
   purse = values.map(value => Pile { value, count: 99 })
-  fewest = fewest_coins(purse)
-  for step in 0..fewest.size by 1999 {
-    for price in [step, fewest.size - step] {
-      expect handful(purse, price) == best_handful(fewest, price)
+  model = Model(purse)
+  for step in 0..model.fewest.size by 1999 {
+    for price in [step, model.fewest.size - step] {
+      expect given(purse, price) == model.best_handful(price)
     }
   }
 }
 
-test "the fullest purse pays a large price exactly" {
+test "the fullest purse pays a large price with as few pieces as cover it" {
   purse = Currency.euros.values().map(value => Pile { value, count: 99 })
-  expect pay(purse, 300_123)?.change == 0
+
+  // That's 99 each of €20 and €10, six €5 notes, and a €2 coin.
+  expect given(purse, 300_123) == some((300_200, 205))
+}
+
+test "her change is drawn exactly, in the fewest coins, however many that is" {
+  values = Currency.all[each(0..Currency.all.size)].values()
+  fewest = fewest_coins(values.map(value => Pile { value, count: 9 }))
+  for change in 0..=6000 {
+    drawn = likely_change(values, change) else panic("any change can be given")
+    expect worth(drawn) == change and fewest[change] == count_all(drawn)
+  }
 }
