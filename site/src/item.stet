@@ -59,3 +59,8 @@ pub fn Item.looks_like(self, other: Item) -> Bool {
 
   @name == other.name and @symbol == other.symbol and @tint == other.tint
 }
+
+// She chooses by picture, so she couldn't tell two such things apart, whatever they're called.
+pub fn Item.is_drawn_like(self, other: Item) -> Bool {
+  @symbol == other.symbol and @tint == other.tint
+}

@@ -35,10 +35,11 @@ pub view ItemEditor(position: Position, original: Item?, on.close) {
   }
 
   fn stock(replacement: Item?) {
-    if trip.stock(position, replacement) {
-      on.close()
-    } else {
-      @problem = "She has just chosen this, so it wasn't changed."
+    match trip.stock(position, replacement) {
+      none => on.close()
+      some(:in_her_basket) => @problem = "She has just chosen this, so it wasn't changed."
+      some(:twin(twin)) =>
+        @problem = "{twin.name} already has this picture and color. Pick another color."
     }
   }
 

@@ -1,5 +1,7 @@
+import json
 import test_tabs { css }
 import ./helpers { figures, open_setup, shopping_for }
+import ./sample
 
 with test_tabs
 
@@ -79,4 +81,56 @@ test "only the price can change on something that she has chosen" {
   tab.click("Save")
   tab.click("Back to shopping")
   expect figures(tab) == ["$4.01", "$0.01 too much", "$4.00"] and tab.is_visible("Put back 1 Comic")
+}
+
+const apple_has_it = "Apple already has this picture and color. Pick another color."
+
+test "a second red apple is refused, and a green one is saved" {
+  tab = shopping_for([])
+  open_setup(tab)
+  for label in ["Change Banana", "Picture: Apple", "Color: Red"] { tab.click(label) }
+  tab.type("Name", "Cherry")
+  tab.click("Save")
+  expect tab.texts(css("dialog [role=alert]")) == [apple_has_it]
+  expect tab.texts(css(".tile .name"))[..2] == ["Apple", "Banana"]
+
+  for label in ["Color: Green", "Save"] { tab.click(label) }
+  expect tab.count(css("dialog")) == 0 and tab.texts(css(".tile .name"))[..2] == ["Apple", "Cherry"]
+}
+
+test "a twin is refused in an empty place too, until the first has left the shelf" {
+  tab = shopping_for([])
+  open_setup(tab)
+  for label in ["Change Ball", "Take off the shelf", "Fill place 12"] { tab.click(label) }
+  tab.type("Price ($)", "1")
+  tab.click("Save")
+  expect tab.is_visible(apple_has_it)
+
+  for label in ["Cancel", "Change Apple", "Take off the shelf", "Fill place 12"] {
+    tab.click(label)
+  }
+
+  tab.type("Price ($)", "1")
+  tab.click("Save")
+  expect tab.texts(css(".tile .name"))[10..] == ["Apple"]
+}
+
+test "a shelf that was saved with two red apples opens, and either can have a new price or name" {
+  twins = json.encode(sample.shop())
+    .replace(`"symbol":"banana","tint":"yellow"`, `"symbol":"apple","tint":"red"`)
+  tab = shopping_for([])
+  tab.store(:unsent, "picture-basket", twins)
+  tab.reload()
+  expect tab.count(css(".tile [data-symbol=apple]")) == 2
+
+  open_setup(tab)
+  for (name, price) in [("Apple", "0.70"), ("Banana", "0.80")] {
+    tab.click("Change {name}")
+    tab.type("Name", "Red {name}")
+    tab.type("Price ($)", price)
+    tab.click("Save")
+  }
+
+  expect tab.texts(css(".tile .name, .tile .price"))[..4]
+    == ["Red Apple", "$0.70", "Red Banana", "$0.80"]
 }

@@ -116,14 +116,33 @@ pub fn Shelf.empty_basket(edit self) {
   for edit place in @places { place.chosen = 0 }
 }
 
+// Why a place wasn't changed. A twin is the thing elsewhere that has the same picture and color.
+pub type Refusal = in_her_basket | twin(Item)
+
+// Whether the thing at `at` has this one's picture and color.
+pub spec fn Shelf.shows(self, at: Int, item: Item) -> Bool {
+  @places[at].item is some(there) and there.symbol == item.symbol and there.tint == item.tint
+}
+
 // Fills, changes or clears a place. What she has chosen is hers, so this refuses to change anything
-// about it but its price, and returns false.
-pub fn Shelf.stock(edit self, at: Position, item: Item?) -> Bool {
+// about it but its price.
+pub fn Shelf.stock(edit self, at: Position, item: Item?) -> Refusal? {
   if @places[at].chosen > 0 and @places[at].item is some(hers) {
-    replacement = item else return false
-    if not replacement.looks_like(hers) { return false }
+    replacement = item else return Refusal.in_her_basket
+    if not replacement.looks_like(hers) { return Refusal.in_her_basket }
   }
 
+  if item is some(new) and @new_twin(at, new) is some(twin) { return Refusal.twin(twin) }
   @places[at].item = item
-  true
+  none
+}
+
+// An older shelf may have twins already, and a change that keeps a thing's looks makes no new one.
+fn Shelf.new_twin(self, at: Position, item: Item) -> Item? {
+  if @places[at].item is some(present) and present.is_drawn_like(item) { return none }
+  for place in @places {
+    if place.item is some(other) and other.is_drawn_like(item) { return other }
+  }
+
+  none
 }

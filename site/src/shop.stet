@@ -6,7 +6,7 @@ import ./paying { Payment }
 import ./piles { Count, Pile, is_part_of, splits_into, sum_of, worth }
 import ./purse { Purse }
 import ./putting_back { is_just_enough, keeps_if_affordable }
-import ./shelf { Position, Shelf, max_chosen, place_count }
+import ./shelf { Position, Refusal, Shelf, max_chosen, place_count }
 
 // `purse_before` lets her take back a mistaken "I paid". It's none once a grown-up has changed the
 // purse, which settles the payment: their count is the newer one, and mustn't be undone.
@@ -194,27 +194,45 @@ fn Shop.hand_over(edit self) {
   @purse.spend(payment)
 }
 
-// Returns false if that would take away or disguise something in her basket.
-pub fn Shop.stock(edit self, position: Position, item: Item?) -> Bool {
+// It's refused if that would take away or disguise something in her basket, or make two things look
+// alike.
+pub fn Shop.stock(edit self, position: Position, item: Item?) -> Refusal? {
   claim every at in 0..place_count { @chosen(at) == (old self).chosen(at) }
   claim every at in 0..place_count {
     @shelf.places[at].item
-      == if at == position and result { item } else { (old @shelf).places[at].item }
+      == if at == position and result is none { item } else { (old @shelf).places[at].item }
   }
 
   claim if @chosen(position) > 0 and (old @shelf).places[position].item is some(hers) {
     @shelf.places[position].item is some(now) and now.looks_like(hers)
   } else {
-    result
+    result is not some(:in_her_basket)
+  }
+
+  // Two things look alike afterwards only if they did before.
+  claim every at in 0..place_count {
+    every other in 0..place_count {
+      if at != other and @shelf.places[at].item is some(thing) and @shelf.shows(other, thing) {
+        (old @shelf).shows(at, thing) and (old @shelf).shows(other, thing)
+      }
+    }
+  }
+
+  // A twin that's named is really there, and a thing that keeps its looks is never refused for one.
+  claim if result is some(:twin(twin)) {
+    item is some(new)
+      and not (old @shelf).shows(position, new)
+      and any at in 0..place_count { @shelf.places[at].item == twin and @shelf.shows(at, new) }
   }
 
   // Her purse stays as it is, and so does the one that "Not paid yet" would bring back.
   claim identical(@purse, old @purse)
-  claim @stage == if old @stage is :paying and result { @stage_with(@purse) } else { old @stage }
+  claim @stage
+    == if old @stage is :paying and result is none { @stage_with(@purse) } else { old @stage }
 
-  if not @shelf.stock(position, item) { return false }
+  if @shelf.stock(position, item) is some(refusal) { return refusal }
   if @stage is :paying { @pay_if_able() }
-  true
+  none
 }
 
 pub fn Shop.change_purse(edit self, change: PurseChange) {

@@ -39,16 +39,19 @@ test "going back doesn't undo a grown-up's newer count" {
 
 test "a price that turns out too high sends her back to choose, with her basket whole" {
   var shop = after([:add(apple), :go_to_pay])
-  expect shop.stock(apple, Item { name: "Apple", symbol: :apple, tint: :red, price: 401 })
+  expect shop.stock(apple, Item { name: "Apple", symbol: :apple, tint: :red, price: 401 }) is none
   expect shop.stage is :choosing and shop.shelf.total() == 401
 }
 
 test "what she has chosen can't be removed, or turned into something else" {
   var shop = after([:add(apple)])
-  expect not shop.stock(apple, none)
-  expect not shop.stock(apple, Item { name: "Pear", symbol: :apple, tint: :red, price: 60 })
-  expect not shop.stock(apple, Item { name: "Apple", symbol: :ball, tint: :red, price: 60 })
-  expect not shop.stock(apple, Item { name: "Apple", symbol: :apple, tint: :green, price: 60 })
+  expect shop.stock(apple, none) is some(:in_her_basket)
+  expect shop.stock(apple, Item { name: "Pear", symbol: :apple, tint: :red, price: 60 })
+    is some(:in_her_basket)
+  expect shop.stock(apple, Item { name: "Apple", symbol: :ball, tint: :red, price: 60 })
+    is some(:in_her_basket)
+  expect shop.stock(apple, Item { name: "Apple", symbol: :apple, tint: :green, price: 60 })
+    is some(:in_her_basket)
   expect shop == after([:add(apple)])
 }
 

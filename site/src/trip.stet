@@ -2,7 +2,7 @@
 import storage
 import ./item { Item }
 import ./sample
-import ./shelf { Position }
+import ./shelf { Position, Refusal }
 import ./shop { PurseChange, Shop, Tap }
 
 const settling_time = 600ms
@@ -59,12 +59,11 @@ pub action settle() {
   await sleep(settling_time)
 }
 
-// Returns false if it's refused because the thing is in her basket.
-pub fn stock(at: Position, item: Item?) -> Bool {
+pub fn stock(at: Position, item: Item?) -> Refusal? {
   var next = newest()
-  if not next.stock(at, item) { return false }
+  if next.stock(at, item) is some(refusal) { return refusal }
   @saved.set(next)
-  true
+  none
 }
 
 // As with a tap, this does nothing to a purse that isn't the one on the screen.
