@@ -11,7 +11,7 @@
   color: var(--ink);
 }
 
-header { display: flex; align-items: center; justify-content: space-between; gap: 0.5rem }
+header { position: relative; display: flex; align-items: center; justify-content: space-between; gap: 0.5rem }
 header button { min-width: 6.6rem }
 h1 { margin: 0; font-size: 1.15rem }
 main { display: grid; grid-template-columns: minmax(0, 1fr); outline: none }
@@ -36,9 +36,33 @@ main { display: grid; grid-template-columns: minmax(0, 1fr); outline: none }
   color: var(--primary);
 }
 
+/* It takes no room of its own, so nothing moves when practice ends. */
+.practice {
+  margin: 0;
+  padding: 0.2em 0.8em;
+  border: 2px dashed var(--amber);
+  border-radius: 1em;
+  background: var(--pale-amber);
+  color: var(--amber);
+  font-size: clamp(0.9rem, 2.8vmin, 1.3rem);
+  font-weight: 700;
+  white-space: nowrap;
+}
+
+@media (width > 47rem) {
+  .practice { position: absolute }
+  header:has(.practice) h1 { opacity: 0 }
+}
+
 /* A phone has no room for the title, which stays for screen readers. */
 @media (max-width: 47rem) {
   h1 { position: absolute; clip-path: inset(50%) }
+}
+
+@media (max-width: 33rem) {
+  .practice { position: absolute; top: -2px; padding-block: 0; border-width: 1px; line-height: 1.3 }
+  .steps { align-self: end }
+  .steps li { padding-block: 0.1em }
 }
 
 @media (max-width: 22rem) {

@@ -56,6 +56,7 @@ view Page() {
         </button>
       } else {
         <Steps/>
+        if trip.is_practice { <p class="practice">"Practice money"</p> }
         <button class="small" on.click={@side = :at_gate}>
           if trip.now.purse.uncounted_change > 0 { "Add change" } else { "Set up" }
         </button>

@@ -20,6 +20,7 @@ test "the sample's coins don't become hers when she taps past that warning" {
   for label in ["OK", "Add Apple"] { move_on(tab, label) }
   tab.reload()
   expect figures(tab) == ["$0.60", "$0.60 too much", "$0.00"]
+  expect not tab.is_visible("Practice money")
 }
 
 test "after a save is lost, she has only the coins that a grown-up counts, whoever acts first" {
@@ -131,7 +132,8 @@ test "her change stays in the currency that she paid in" {
 
 test "tapping at random never breaks the page" {
   set_time_limit(120s)
-  tab = shopping_for(["Comic"])
+  tab = if each(false, true) { open_tab("/") } else { shopping_for([]) }
+  tab.click("Add Comic")
   if each(false, true) { open_setup(tab) }
   tab.run_random_steps(120)
 }

@@ -1,5 +1,8 @@
 import test_tabs { BoundingBox, BrowserTab, css, open_tab, wait }
-import ./helpers { figures, load, move_on, open_setup, saved_trip, screens, shopping_for }
+import ./helpers {
+  counted_sample, figures, is_inside, load, move_on, open_setup, saved_trip, screens, shopping_for,
+  window_of,
+}
 import ./item { Item, Symbol, max_name_length }
 import ./purse { Purse }
 import ./sample
@@ -138,6 +141,22 @@ test "no picture moves for empty places, long names or large amounts" {
   }
 }
 
+test "no picture moves when practice ends, and her basket keeps what's in it" {
+  set_time_limit(240s)
+  (width, height) = screens[each(0..screens.size)]
+  tab = open_tab("/")
+  tab.resize(width, height)
+  homes = find_homes(tab)
+  label = tab.bounding_box(css("p", text: "Practice money"))
+  expect is_inside(label, window_of(width, height))
+  expect not tab.bounding_boxes(css(".steps, header button, main"))
+    .any(other => other.overlaps(label))
+
+  open_setup(tab)
+  for button in ["Count her real purse", "Back to shopping"] { tab.click(button) }
+  expect not tab.is_visible("Practice money") and pictures(tab) == homes
+}
+
 // Both of those screens scroll. In the last two windows hers has to as well, so it could come back
 // scrolled.
 test "no picture has moved when she comes back from paying or from the setup" {
@@ -146,7 +165,7 @@ test "no picture has moved when she comes back from paying or from the setup" {
   tab = open_tab("/")
   tab.resize(width, height)
   homes = find_homes(tab)
-  var no_pennies = sample.shop()
+  var no_pennies = counted_sample()
   for at in [0, 1, 4, 8, 11] { no_pennies.tap(:add(at)) }
   no_pennies.change_purse(:count(1, 0))
   load(tab, no_pennies)

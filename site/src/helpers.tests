@@ -1,5 +1,6 @@
 import json
 import test_tabs { BoundingBox, BrowserTab, css, open_tab, wait }
+import ./sample
 import ./shop { Shop }
 
 // A laptop, a tablet held both ways, a narrow window, and two phones held both ways. The last two
@@ -18,6 +19,10 @@ pub fn saved_trip(tab: BrowserTab) -> Shop {
   json.decode<Shop>(tab.stored(:unsent, "picture-basket") else panic("nothing has been saved"))
 }
 
+pub fn window_of(width: Int, height: Int) -> BoundingBox {
+  BoundingBox { x: 0.0, y: 0.0, width: F64(width), height: F64(height) }
+}
+
 pub fn is_inside(inner: BoundingBox, outer: BoundingBox) -> Bool {
   inner.x >= outer.x
     and inner.x + inner.width <= outer.x + outer.width
@@ -25,9 +30,18 @@ pub fn is_inside(inner: BoundingBox, outer: BoundingBox) -> Bool {
     and inner.y + inner.height <= outer.y + outer.height
 }
 
-// Opens the sample shop, where she has $4.00, and taps these things.
+// The sample shop, once a grown-up has counted a real purse with the same $4.00.
+pub fn counted_sample() -> Shop {
+  var shop = sample.shop()
+  shop.change_purse(:end_practice)
+  for pile in sample.shop().purse.coins { shop.change_purse(:count(pile.value, pile.count)) }
+  shop
+}
+
+// Opens that shop, or the trip that another tab has begun, and taps these things.
 pub fn shopping_for(names: [Str]) -> BrowserTab {
   tab = open_tab("/")
+  if tab.stored(:unsent, "picture-basket") is none { load(tab, counted_sample()) }
   for name in names { tab.click("Add {name}") }
   tab
 }

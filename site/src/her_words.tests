@@ -1,4 +1,4 @@
-import test_tabs { css }
+import test_tabs { css, open_tab }
 import ./helpers { move_on, open_setup, shopping_for }
 
 type FakeVoice {}
@@ -50,4 +50,22 @@ test "a tenth tap adds nothing, so it says nothing" {
   for label in ["Say her choices aloud", "Back to shopping"] { tab.click(label) }
   for _ in 0..10 { tab.click("Add Lollipop") }
   expect Voice.say.calls.size == 9
+}
+
+test "with practice money, it tells the cashier so" {
+  tab = open_tab("/")
+  open_setup(tab)
+  for label in [
+    "Say her choices aloud",
+    "Back to shopping",
+    "Add Milk",
+    "Go and pay",
+    "Say it for me",
+  ] {
+    move_on(tab, label)
+  }
+
+  expect Voice.say.calls[1].args.words
+    == "I would like to buy 1 Milk, please. This is only practice. "
+      + "My money hasn't been counted yet. Thank you."
 }

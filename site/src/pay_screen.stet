@@ -48,7 +48,7 @@ pub view DoneScreen(receipt: Receipt) {
         <Icon name={icons.shopping_basket}/>"Empty my basket"
       </button>
     </section>
-    <Change currency={receipt.currency} change={receipt.change}/>
+    if receipt.change is some(change) { <Change currency={receipt.currency} change={change}/> }
     <footer>
       <button class="big" disabled={receipt.purse_before is none} on.click={trip.move_on(:go_back)}>
         <Icon name={icons.arrow_left}/>"Not paid yet"

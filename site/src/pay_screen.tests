@@ -1,7 +1,8 @@
 import random
-import test_tabs { BoundingBox, BrowserTab, css, wait }
+import test_tabs { BrowserTab, css, wait }
 import ./helpers {
   faces, figures, is_inside, load, move_on, open_setup, saved_trip, screens, shopping_for,
+  window_of,
 }
 import ./item { Item, Symbol }
 import ./piles { Count, Pile }
@@ -153,7 +154,7 @@ test "the counter draws just the coins and the things that the rules give it" (
 
 // She might never think to scroll, and would then hand over too little.
 fn expect_coins_in_sight(tab: BrowserTab, width: Int, height: Int) {
-  screen = BoundingBox { x: 0.0, y: 0.0, width: F64(width), height: F64(height) }
+  screen = window_of(width, height)
   coins = tab.bounding_boxes(css(".give .coin"))
   expect coins.count(coin => is_inside(coin, screen)) == coins.size
   expect coins.all(coin => coin.width >= 16.0)

@@ -10,6 +10,8 @@ pub type Purse {
   // The page can't know which coins a cashier gave back. So change isn't spent, or drawn as hers,
   // until a grown-up has looked at it.
   pub readonly uncounted_change: Int = 0,
+  // Nobody has counted practice money, so it mustn't be shown as hers.
+  pub readonly is_practice: Bool = false,
 }
   claim @coins.map(pile => pile.value) == @currency.values()
   claim @uncounted_change >= 0
@@ -19,6 +21,8 @@ pub Purse is Json
 pub fn Purse.new(currency: Currency) -> Purse {
   Purse { currency, coins: currency.values().map(value => Pile { value, count: 0 }) }
 }
+
+pub fn Purse.for_practice(self) -> Purse { Purse { ..self, is_practice: true } }
 
 // Change that nobody has counted isn't part of it.
 pub fn Purse.money(self) -> Int {

@@ -17,6 +17,8 @@ fieldset:disabled, .unused :global(.coin) { opacity: 0.45 }
 .summary select { width: auto }
 .summary b { color: var(--primary); font-size: 1.3rem }
 
+.practice { margin: 0; color: var(--amber); font-weight: 700; text-align: center }
+
 .question {
   --mm: 2.1px;
   display: grid;

@@ -7,9 +7,18 @@ import ./piles { Count, Pile, max_count }
 import ./trip
 
 pub view PurseEditor() {
-  live purse = trip.now.purse
+  if trip.is_practice {
+    <button class="primary big" on.click={trip.change_purse(:end_practice)}>
+      "Count her real purse"
+    </button>
+    <p class="practice">"Until then she has practice money, which is only for trying the page."</p>
+  }
+  if trip.now.purse.uncounted_change > 0 { <ChangeQuestion/> }
+  if not trip.is_practice { <Counts/> }
+}
 
-  if @purse.uncounted_change > 0 { <ChangeQuestion/> }
+view Counts() {
+  live purse = trip.now.purse
 
   // The counts wait for that answer, or the same change could be counted in twice.
   <fieldset disabled={@purse.uncounted_change > 0} aria-label="Coins and notes">

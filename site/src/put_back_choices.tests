@@ -1,6 +1,5 @@
 import test_tabs { BoundingBox, BrowserTab, css }
-import ./helpers { figures, is_inside, load, screens, shopping_for }
-import ./sample
+import ./helpers { counted_sample, figures, is_inside, load, screens, shopping_for, window_of }
 import ./shop { Shop }
 
 with test_tabs
@@ -58,7 +57,7 @@ test "a double tap on a way doesn't press the button that takes its place" {
 // Each button in the panel is wholly in sight and clear of the others, and each picture is on a
 // card.
 fn expect_all_in_sight(tab: BrowserTab, width: Int, height: Int) {
-  screen = BoundingBox { x: 0.0, y: 0.0, width: F64(width), height: F64(height) }
+  screen = window_of(width, height)
   panel = tab.bounding_box(css(".next"))
   buttons = tab.bounding_boxes(css(".put-back button"))
   for i, button in buttons {
@@ -85,7 +84,7 @@ test "she sees all four cards at once, except on a small phone held sideways" {
 
 // The sample shop, with two of each of its first few things in her basket.
 fn two_of_each(kinds: Int) -> Shop {
-  var full = sample.shop()
+  var full = counted_sample()
   for at in 0..kinds {
     for _ in 0..2 { full.tap(:add(at)) }
   }

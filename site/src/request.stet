@@ -7,6 +7,10 @@ import ./piles { worth }
 import ./trip
 
 fn sums(payment: Payment) -> List<Text> {
+  if trip.is_practice {
+    return ["This is only practice. My money hasn't been counted yet."]
+  }
+
   currency = trip.currency
   [
     "It comes to {currency.write(trip.total)}.",

@@ -25,7 +25,7 @@ pub fn shop_without_money() -> Shop {
 pub fn shop() -> Shop {
   var purse = Purse(:dollars)
   for (value, count) in coins { purse.set_count(value, count) }
-  Shop(shop_without_money().shelf, purse)
+  Shop(shop_without_money().shelf, purse.for_practice())
 }
 
-expect shop().purse.money() == 400
+expect shop().purse.money() == 400 and shop().purse.is_practice

@@ -1,6 +1,6 @@
 import random
 import test_tabs { BrowserTab, css, open_tab }
-import ./helpers { move_on, open_setup }
+import ./helpers { faces, figures, move_on, open_setup }
 
 with test_tabs
 
@@ -12,6 +12,90 @@ test "if a grown-up sets up only the shelf, the sample's $4.00 doesn't pass for 
   for label in ["Save", "Back to shopping", "Add Apple", "Go and pay"] { move_on(tab, label) }
   expect not tab.has_text(css(".request"), "I am giving you")
   expect tab.is_visible("Practice money")
+}
+
+test "a first trip is practice from start to finish, and afterwards" {
+  tab = open_tab("/")
+  tab.click("Add Chips")
+  expect tab.is_visible("Practice money")
+  move_on(tab, "Go and pay")
+  expect tab.is_visible("Practice money")
+  expect faces(tab, ".give") == "$1" and tab.is_visible("I get back $0.01")
+  expect tab.texts(css(".request li b, .sums p"))
+    == ["1 × Chips", "This is only practice. My money hasn't been counted yet."]
+
+  move_on(tab, "I paid")
+  tab.reload()
+  open_setup(tab, button: "Add change")
+  for label in ["Add these to her purse", "Change Milk"] { tab.click(label) }
+  tab.type("Price ($)", "1.20")
+  tab.click("Save")
+  expect tab.is_visible("Count her real purse") and tab.count(css(".counter, select")) == 0
+  tab.click("Back to shopping")
+  expect tab.is_visible("Practice money")
+}
+
+test "counting her real purse starts it from nothing, and ends practice for good" {
+  tab = open_tab("/")
+  for label in ["Add Apple", "Go and pay"] { move_on(tab, label) }
+  open_setup(tab)
+  tab.double_click("Count her real purse")
+  expect tab.count(css(".counter.unused")) == 8 and tab.value("Currency") == "dollars"
+  tab.click("Back to shopping")
+  expect figures(tab) == ["$0.60", "$0.60 too much", "$0.00"] and tab.is_visible("Take out Apple")
+
+  open_setup(tab)
+  expect not tab.is_visible("Count her real purse")
+  for label in ["One more $1 bill", "Back to shopping"] { tab.click(label) }
+  expect not tab.is_visible("Practice money")
+  tab.reload()
+  move_on(tab, "Go and pay")
+  expect not tab.is_visible("Practice money")
+  expect tab.texts(css(".sums p"))
+    == ["It comes to $0.60.", "I am giving you $1.00.", "My change is $0.40."]
+}
+
+test "if practice ends after she has paid, neither its change nor its purse comes back" {
+  tab = open_tab("/")
+  for label in ["Add Chips", "Go and pay", "I paid"] { move_on(tab, label) }
+  expect tab.is_visible("I get back $0.01")
+  open_setup(tab, button: "Add change")
+  tab.click("Count her real purse")
+  expect tab.is_visible("She has $0.00") and tab.count(css(".question")) == 0
+  tab.click("Back to shopping")
+  tab.reload()
+  expect tab.texts(css(".mine li")) == ["1 × Chips"] and tab.count(css(".change")) == 0
+  expect tab.is_disabled("Not paid yet") and tab.is_visible("Set up")
+}
+
+// A trip as the page saved it before there was practice money. She has paid $1 for chips.
+fn older_save() -> Text {
+  chips = `{"item":{"name":"Chips","symbol":"chips","tint":"green","price":99},"chosen":1}`
+  places = chips + `,{"item":null,"chosen":0}`.repeat(11)
+  receipt = `{"currency":"dollars","change":1,"purse_before":` + older_purse(3, 0) + "}"
+  `{"shelf":{"places":[`
+    + places
+    + `]},"purse":`
+    + older_purse(2, 1)
+    + `,"stage":{"paid":`
+    + receipt
+    + "}}"
+}
+
+fn older_purse(bills: Int, change: Int) -> Text {
+  coins = [(1, 0), (5, 3), (10, 3), (25, 2), (100, bills), (500, 0), (1000, 0), (2000, 0)].map(
+    ((value, count)) => "\{\"value\":{value},\"count\":{count}}"
+  )
+  `{"currency":"dollars","coins":[` + coins.join(",") + `],"uncounted_change":` + "{change}}"
+}
+
+test "a purse that was saved before there was practice money is real" {
+  tab = open_tab("/")
+  tab.store(:unsent, "picture-basket", older_save())
+  tab.reload()
+  expect tab.is_visible("I get back $0.01") and not tab.is_visible("Practice money")
+  move_on(tab, "Not paid yet")
+  expect tab.is_visible("I am giving you $1.00.") and not tab.is_visible("Practice money")
 }
 
 // Any money that's on her screen says that it's for practice, and the cashier isn't promised any.

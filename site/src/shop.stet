@@ -10,7 +10,8 @@ import ./shelf { Position, Refusal, Shelf, max_chosen, place_count }
 
 // `purse_before` lets her take back a mistaken "I paid". It's none once a grown-up has changed the
 // purse, which settles the payment: their count is the newer one, and mustn't be undone.
-pub data Receipt { currency: Currency, change: Size, purse_before: Purse? }
+// `change` is none if it was practice money, and practice has ended since.
+pub data Receipt { currency: Currency, change: Size?, purse_before: Purse? }
 pub type Stage = choosing | paying | paid(Receipt)
 pub Stage is Json
 
@@ -28,8 +29,14 @@ pub type PurseChange =
   | currency(Currency)
   | add_change
   | forget_change
+  | end_practice
 
 pub type Shop { pub readonly shelf: Shelf, pub readonly purse: Purse, pub readonly stage: Stage }
+  // "Not paid yet" can't swap her real purse for a practice one, or the other way round.
+  claim if @stage is :paid(receipt) and receipt.purse_before is some(before) {
+    before.is_practice == @purse.is_practice
+  }
+
 pub Shop is Json
 
 pub fn Shop.new(take shelf: Shelf, take purse: Purse) -> Shop {
@@ -149,6 +156,9 @@ pub fn Shop.tap(edit self, tap: Tap) {
     sum_of(@shelf.basket()) == 0 or receipt.purse_before == @purse
   }
 
+  // No tap turns practice money into real money, or the other way round.
+  claim @purse.is_practice == (old @purse).is_practice
+
   claim @stage == (old self).stage_after(tap)
 
   match (copy @stage, tap) {
@@ -258,7 +268,7 @@ pub fn Shop.change_purse(edit self, change: PurseChange) {
   }
 
   // A count sets the number of that one coin.
-  claim if change is :count(value, count) {
+  claim if change is :count(value, count) and not (old @purse).is_practice {
     @purse.uncounted_change == (old @purse).uncounted_change
       and every i, pile in (old @purse).coins {
         @purse.coins.get(i) == if pile.value == value { Pile { ..pile, count } } else { pile }
@@ -266,9 +276,12 @@ pub fn Shop.change_purse(edit self, change: PurseChange) {
   }
 
   // No coins, and no change that's due, are carried into another currency.
-  claim @purse.currency
-    == if change is :currency(currency) { currency } else { (old @purse).currency }
-  claim if change is :currency(currency) {
+  claim @purse.currency == match change {
+    :currency(currency) if not (old @purse).is_practice => currency
+    else => (old @purse).currency
+  }
+
+  claim if change is :currency(currency) and not (old @purse).is_practice {
     if currency == (old @purse).currency {
       identical(@purse, old @purse)
     } else {
@@ -276,19 +289,41 @@ pub fn Shop.change_purse(edit self, change: PurseChange) {
     }
   }
 
+  // Only one change ends practice, and none begins it. Real money is never counted into a practice
+  // purse, and never emptied for having been one.
+  claim @purse.is_practice == ((old @purse).is_practice and change is not :end_practice)
+  claim if (old @purse).is_practice and change is :count(_, _) | :currency(_) {
+    identical(@purse, old @purse)
+  }
+
+  claim if not (old @purse).is_practice and change is :end_practice {
+    identical(@purse, old @purse)
+  }
+
+  // No practice money becomes hers: not in her purse, as change that's due, or on her receipt.
+  spec is_ending_practice = (old @purse).is_practice and change is :end_practice
+  claim if is_ending_practice { @purse.all_she_has() == 0 }
+
   // "Not paid yet" can't undo a grown-up's count, and she can't stay at the counter with too
   // little.
   claim @stage == match old @stage {
     :choosing => Stage.choosing
     :paying => @stage_with(@purse)
+    :paid(receipt) if is_ending_practice =>
+      :paid(Receipt { ..receipt, change: none, purse_before: none })
     :paid(receipt) => :paid(Receipt { ..receipt, purse_before: none })
   }
 
-  match change {
-    :count(value, count) => @purse.set_count(value, count)
-    :currency(currency) => if currency != @purse.currency { @purse = Purse(currency) }
-    :add_change => @purse.add_likely_change()
-    :forget_change => @purse.forget_change()
+  match (change, @purse.is_practice) {
+    (:count(value, count), false) => @purse.set_count(value, count)
+    (:currency(currency), false) => if currency != @purse.currency { @purse = Purse(currency) }
+    (:add_change, _) => @purse.add_likely_change()
+    (:forget_change, _) => @purse.forget_change()
+    (:end_practice, true) => {
+      @purse = Purse(@purse.currency)
+      if edit @stage is :paid(receipt) { receipt.change = none }
+    }
+    else => {}
   }
 
   if edit @stage is :paid(receipt) { receipt.purse_before = none }

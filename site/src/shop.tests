@@ -1,3 +1,4 @@
+import ./helpers { counted_sample }
 import ./sample
 
 const apple = 0
@@ -5,7 +6,7 @@ const ice_cream = 7
 const comic = 10
 
 fn after(taps: [Tap]) -> Shop {
-  var shop = sample.shop()
+  var shop = counted_sample()
   for tap in taps { shop.tap(tap) }
   shop
 }
@@ -70,11 +71,23 @@ test "every cent is in her purse, due as change or spent, and the trip reads bac
 }
 
 test "going back after her change was confirmed doesn't make her pay again" {
-  var shop = sample.shop()
+  var shop = counted_sample()
   shop.change_purse(:count(25, 0))
   for tap in [Tap.add(apple), :go_to_pay, :hand_over] { shop.tap(tap) }
   shop.change_purse(:add_change)
   expect shop.purse.money() == 350 - 60
   for tap in [Tap.go_back, :hand_over] { shop.tap(tap) }
   expect shop.purse.money() + shop.purse.uncounted_change == 350 - 60
+}
+
+test "practice money can't be counted, or changed into another currency" {
+  var shop = sample.shop()
+  shop.change_purse(each(PurseChange.count(100, 9), :currency(:euros)))
+  expect shop == sample.shop()
+}
+
+test "ending practice a second time doesn't empty her real purse" {
+  var shop = counted_sample()
+  shop.change_purse(:end_practice)
+  expect shop == counted_sample()
 }

@@ -1,5 +1,5 @@
 import test_tabs
-import ./helpers { faces, load, open_setup, saved_trip, shopping_for }
+import ./helpers { counted_sample, faces, load, open_setup, saved_trip, shopping_for }
 import ./shop { Shop }
 
 with test_tabs
@@ -37,14 +37,15 @@ fn recounted(take shop: Shop, change: PurseChange) -> Shop {
 }
 
 // She has no quarters, so an apple or a cookie brings her change.
-fn without_quarters() -> Shop { recounted(sample.shop(), :count(25, 0)) }
+fn without_quarters() -> Shop { recounted(counted_sample(), :count(25, 0)) }
 
 // Other trips that another tab might have saved. In each, her purse is different too.
 fn newer_than(shown: Shop) -> List<Shop> {
-  var restocked = recounted(shown, :count(1, 0))
+  real = recounted(shown, :end_practice)
+  var restocked = recounted(real, :count(1, 0))
   _ = restocked.stock(1, Item { name: "Cheese", symbol: :cheese, tint: :yellow, price: 35 })
   next_trip = after(without_quarters(), [:add(5), :go_to_pay, :hand_over])
-  [restocked, recounted(shown, :count(100, 4)), recounted(shown, :currency(:euros)), next_trip]
+  [restocked, recounted(real, :count(100, 4)), recounted(real, :currency(:euros)), next_trip]
 }
 
 // Presses a button that was drawn for `shown`, once for each newer trip and once with none.
@@ -90,6 +91,7 @@ test "each of the purse's buttons acts on the purse that it was drawn for, and o
   for (shown, button) in [
     (without_quarters(), "One more $1 bill"),
     (without_quarters(), "One fewer 1¢ coin"),
+    (sample.shop(), "Count her real purse"),
     (copy due_change, "Add these to her purse"),
     (copy due_change, "I'll count it myself"),
   ] {
