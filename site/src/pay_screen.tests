@@ -204,3 +204,15 @@ test "up to twenty coins and notes are all in sight on any screen, however long 
     }
   }
 }
+
+// She goes on with "Next" if there is one, and has to be able to see each button that she presses.
+test "on a phone, she can see how to go on from paying" {
+  (width, height, names) = each((375, 667, "Chips"), (360, 640, "Apple Juice Chips"))
+  tab = shopping_for(names.split(' ').list())
+  tab.resize(width, height)
+  move_on(tab, "Go and pay")
+  if tab.is_visible("Next") { move_on(tab, "Next") }
+  for part in ["Back", "I paid", css(".request")] {
+    expect is_inside(tab.bounding_box(part), window_of(width, height))
+  }
+}
