@@ -1,14 +1,16 @@
+import json
 import random
 import test_tabs { BrowserTab, css, wait }
 import ./helpers {
   faces, figures, is_inside, load, move_on, open_setup, saved_trip, screens, shopping_for,
   window_of,
 }
-import ./item { Item, Symbol }
-import ./piles { Count, Pile }
+import ./item { Item, Price, Symbol, max_name_length }
+import ./piles { Count, Pile, count_all }
 import ./purse { Purse }
+import ./sample
 import ./shelf { Chosen, Shelf }
-import ./shop { Shop }
+import ./shop { Shop, Tap }
 
 with test_tabs
 
@@ -154,10 +156,20 @@ test "the counter draws just the coins and the things that the rules give it" (
 
 // She might never think to scroll, and would then hand over too little.
 fn expect_coins_in_sight(tab: BrowserTab, width: Int, height: Int) {
-  screen = window_of(width, height)
   coins = tab.bounding_boxes(css(".give .coin"))
-  expect coins.count(coin => is_inside(coin, screen)) == coins.size
-  expect coins.all(coin => coin.width >= 16.0)
+  expect coins.all(coin => is_inside(coin, window_of(width, height)) and coin.width >= 16.0)
+  expect_whole(tab, ".give", ".coin")
+}
+
+// These parts of a section are all inside it, and none is under a button.
+fn expect_whole(tab: BrowserTab, section: Str, parts: Str) {
+  boxes = tab.bounding_boxes(css("{section} :is({parts})"))
+  holder = tab.bounding_box(css(section))
+  buttons = tab.bounding_boxes(css("button"))
+  expect not boxes.is_empty()
+  expect boxes.all(
+    box => is_inside(box, holder) and not buttons.any(button => button.overlaps(box))
+  )
 }
 
 test "on a phone held sideways, she sees all sixteen coins that make her $4.00" {
@@ -215,4 +227,86 @@ test "on a phone, she can see how to go on from paying" {
   for part in ["Back", "I paid", css(".request")] {
     expect is_inside(tab.bounding_box(part), window_of(width, height))
   }
+}
+
+// The page has nothing to scroll to, and each of its buttons is wholly in sight.
+fn expect_one_screenful(tab: BrowserTab, width: Int, height: Int) {
+  expect not tab.overflows_horizontally(css("html"))
+  for part in tab.bounding_boxes(css("html, .app, section, button")) {
+    expect is_inside(part, window_of(width, height))
+  }
+
+  buttons = tab.bounding_boxes(css("button"))
+  for i, button in buttons { expect not buttons[..i].any(other => other.overlaps(button)) }
+}
+
+// Takes her from the counter to an empty basket, and checks each screen on the way.
+fn pay_in_sight(tab: BrowserTab, width: Int, height: Int) {
+  at_counter = saved_trip(tab)
+  payment = at_counter.payment() else panic("she's at the counter")
+  expect_one_screenful(tab, width, height)
+  expect_whole(tab, ".change", "h2")
+  if count_all(payment.coins) <= 20 { expect_coins_in_sight(tab, width, height) }
+
+  if tab.is_visible("Next") { move_on(tab, "Next") }
+  expect_one_screenful(tab, width, height)
+  if at_counter.shelf.chosen_things().size <= 3 and tab.has_text(css(".greeting"), "Hello.") {
+    expect_whole(tab, ".show", ".request, .request *")
+  }
+
+  move_on(tab, "I paid")
+  expect_one_screenful(tab, width, height)
+  expect_whole(tab, ".change", "h2")
+  move_on(tab, "Empty my basket")
+  expect saved_trip(tab).shelf.total() == 0
+}
+
+// She's at the counter with nine each of so many things, and has this many of one coin or note.
+fn buying(names: [Str], price: Price, currency: Currency, coins: (Int, Count)) -> Shop {
+  var stocked = Shelf(), hers = Purse(currency)
+  for at, name in names {
+    _ = stocked.stock(at, Item { name, symbol: Symbol.all[at], tint: :red, price })
+    for _ in 0..9 { stocked.add_one(at) }
+  }
+
+  hers.set_count(coins.0, coins.1)
+  var shop = Shop(stocked, hers)
+  shop.tap(:go_to_pay)
+  shop
+}
+
+const widest_name = "W".repeat(max_name_length)
+
+fn awkward_trips() -> List<Shop> {
+  var practice = sample.shop()
+  for tap in [Tap.add(0), :add(2), :add(4), :go_to_pay] { practice.tap(tap) }
+  [
+    practice,
+    // Twenty notes, the widest request of three kinds, and change that takes many pieces.
+    buying([widest_name; 3], 1408, :dollars, (2000, 20)),
+    buying(["Apple"], 1, :dollars, (2000, 1)),
+    buying([widest_name; 12], 1833, :pounds, (2000, 99)),
+    paying_with(:euros, [200, 200, 1], 3),
+  ]
+}
+
+test "on any screen, paying and being done need no scrolling, whatever she buys and says" {
+  set_time_limit(240s)
+  (width, height) = (screens + [(375, 667)])[each(0..=screens.size)]
+  tab = shopping_for([])
+  tab.resize(width, height)
+  trips = awkward_trips()
+  load(tab, trips[0])
+  pay_in_sight(tab, width, height)
+
+  tab.store(:local, "picture-basket-words", `{"is_spoken":true}`)
+  for at_counter in trips {
+    load(tab, at_counter)
+    pay_in_sight(tab, width, height)
+  }
+
+  long_greeting = json.encode("Wait. ".repeat(33))
+  tab.store(:local, "picture-basket-words", `{"is_spoken":true,"greeting":` + long_greeting + "}")
+  load(tab, trips[1])
+  pay_in_sight(tab, width, height)
 }
