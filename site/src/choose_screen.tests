@@ -157,7 +157,13 @@ test "no picture moves when practice ends, and her basket keeps what's in it" {
   expect not tab.is_visible("Practice money") and pictures(tab) == homes
 }
 
-// Both of those screens scroll. In the last two windows hers has to as well, so it could come back
+fn pay(tab: BrowserTab) {
+  move_on(tab, "Go and pay")
+  if tab.is_visible("Next") { move_on(tab, "Next") }
+  move_on(tab, "I paid")
+}
+
+// The setup scrolls. In the last two windows her screen has to as well, so it could come back
 // scrolled.
 test "no picture has moved when she comes back from paying or from the setup" {
   set_time_limit(240s)
@@ -170,7 +176,8 @@ test "no picture has moved when she comes back from paying or from the setup" {
   no_pennies.change_purse(:count(1, 0))
   load(tab, no_pennies)
 
-  for label in ["Go and pay", "I paid", "Not paid yet", "Back"] { move_on(tab, label) }
+  pay(tab)
+  for label in ["Not paid yet", "Back"] { move_on(tab, label) }
   expect_all_at_home(tab, homes)
 
   open_setup(tab)
@@ -180,7 +187,8 @@ test "no picture has moved when she comes back from paying or from the setup" {
 
   expect_all_at_home(tab, homes)
 
-  for label in ["Go and pay", "I paid", "Empty my basket", "Add Milk"] { move_on(tab, label) }
+  pay(tab)
+  for label in ["Empty my basket", "Add Milk"] { move_on(tab, label) }
   expect tab.is_visible("Add change")
   expect_all_at_home(tab, homes)
 }

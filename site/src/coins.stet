@@ -51,14 +51,6 @@ table note_color(currency: Currency, value: Value) -> Literal {
 // In millimeters. A note is drawn smaller than it is, and no taller than the largest coin.
 const note_width = 54
 
-// How many millimeters these would take in a single row, with the gap that coins.css leaves.
-pub fn row_length(currency: Currency, piles: [Pile]) -> Int {
-  piles.sum(pile => {
-    width = if currency.is_note(pile.value) { note_width } else { design(currency, pile.value).0 }
-    pile.count * (width + 3)
-  })
-}
-
 // The CSS variable --mm says how large a millimeter is drawn.
 pub view Coin(currency: Currency, value: Value) {
   if currency.is_note(value) {

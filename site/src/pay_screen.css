@@ -1,71 +1,63 @@
-.pay, .done, .money { display: grid; grid-template-columns: minmax(0, 1fr); gap: var(--gutter) }
-.pay, .done { grid-template-rows: 1fr auto auto }
-.money { grid-template-rows: 1fr auto }
+.pay, .done { display: grid; grid-template: 1fr auto / minmax(0, 1fr); gap: var(--gutter) }
+.money, .outcome { display: flex; flex-direction: column; gap: var(--gutter) }
 
 section {
   display: flex;
   flex-direction: column;
-  gap: var(--gutter);
+  gap: calc(var(--gutter) * 0.7);
+  min-width: 0;
   padding: calc(var(--gutter) * 1.3);
   border-radius: 1.1rem;
 }
 
 h2 { display: flex; align-items: center; gap: 0.4em; margin: 0; font-size: clamp(1.05rem, 3.2vmin, 1.6rem) }
-footer { display: flex; grid-column: 1 / -1; justify-content: space-between; gap: var(--gutter) }
+footer { display: flex; flex-wrap: wrap; grid-column: 1 / -1; justify-content: space-between; gap: var(--gutter) }
 
-.give { background: var(--pale-green) }
+.give, .mine { flex: 2; background: var(--pale-green) }
 .give h2, .show h2, .mine h2 { color: var(--primary) }
 .show { border: 2px solid var(--edge); background: white }
+.show :global(.opening) { align-content: start }
 
-/*
- * She might never think to scroll, so the coins shrink to fit the part of the window that's below
- * their heading. Each line tries some number of rows, which are at most 31 mm high. All but the
- * last may end in a space that's just too short for a note, which takes 57 mm.
- */
-.tray {
-  --room: calc(100svh - 4.75rem - 4 * var(--gutter));
-  --fitting-mm: max(
-    min(100cqw * 1 / (var(--length) + 0 * 57), var(--room) / (1 * 31)),
-    min(100cqw * 2 / (var(--length) + 1 * 57), var(--room) / (2 * 31)),
-    min(100cqw * 3 / (var(--length) + 2 * 57), var(--room) / (3 * 31)),
-    min(100cqw * 4 / (var(--length) + 3 * 57), var(--room) / (4 * 31)),
-    min(100cqw * 6 / (var(--length) + 5 * 57), var(--room) / (6 * 31)),
-    min(100cqw * 9 / (var(--length) + 8 * 57), var(--room) / (9 * 31)),
-    min(100cqw * 14 / (var(--length) + 13 * 57), var(--room) / (14 * 31))
-  );
-  --mm: clamp(1px, var(--fitting-mm), clamp(2.6px, 0.52vmin, 4.6px));
-  display: grid;
-  flex: 1;
-  align-content: center;
-  min-height: min-content;
-  max-height: var(--room);
-  container-type: inline-size;
-}
+/* Coins shrink no further than a pixel to a millimeter. */
+.give :global(.coins) { --mm: calc(1px + (clamp(2.6px, 0.52vmin, 4.6px) - 1px) * var(--fit)) }
+.change :global(.coins) { --mm: calc(1px + (clamp(1.8px, 0.33vmin, 3px) - 1px) * var(--fit)) }
 
-.change { --mm: clamp(1.8px, 0.33vmin, 3px); background: #efe4cf }
+.change { background: #efe4cf }
+.change.due { flex: 1 }
 .done .change { align-items: center }
-.change p { margin: 0; text-align: center }
+.change p { margin: 0.4em 0 0; font-size: calc(0.8rem + 0.2rem * var(--fit)); line-height: 1.25; text-align: center }
 
-.mine {
-  --picture-size: clamp(5rem, 18vmin, 10rem);
-  align-items: center;
-  justify-content: space-evenly;
-  background: var(--pale-green);
+.mine { align-items: center }
+.mine h2 { font-size: clamp(1.2rem, 5vmin, 2.4rem) }
+
+.mine ul {
+  --picture-size: calc(2rem + (clamp(5rem, 18vmin, 10rem) - 2rem) * var(--fit));
+  display: flex;
+  flex-wrap: wrap;
+  justify-content: center;
+  gap: calc(var(--gutter) * 0.7);
+  margin: 0;
+  padding: 0;
+  font-size: calc(0.75rem + 0.25rem * var(--fit));
 }
-
-.mine h2 { font-size: clamp(1.3rem, 5vmin, 2.4rem) }
-.mine ul { display: flex; flex-wrap: wrap; justify-content: center; gap: var(--gutter); margin: 0; padding: 0 }
 
 .mine li {
   display: grid;
   justify-items: center;
   margin: 0;
-  padding: var(--gutter);
+  padding: calc(var(--gutter) * (0.4 + 0.6 * var(--fit)));
   border-radius: 1.1rem;
   background: var(--paper);
   font-weight: 700;
+  overflow-wrap: anywhere;
+  text-align: center;
 }
 
-@media (orientation: landscape) {
-  .pay { grid-template: 1fr auto / repeat(2, minmax(0, 1fr)) }
+.both { grid-template-columns: repeat(2, minmax(0, 1fr)) }
+
+@media (orientation: landscape) and (height < 35rem) {
+  .money:has(.due), .outcome { flex-direction: row }
+  .give, .mine { flex: 3 }
+  .change.due, .done .change { flex: 2; justify-content: center }
+  section { padding-block: var(--gutter) }
 }

@@ -158,17 +158,17 @@ test "the counter draws just the coins and the things that the rules give it" (
 fn expect_coins_in_sight(tab: BrowserTab, width: Int, height: Int) {
   coins = tab.bounding_boxes(css(".give .coin"))
   expect coins.all(coin => is_inside(coin, window_of(width, height)) and coin.width >= 16.0)
-  expect_whole(tab, ".give", ".coin")
+  expect_whole(tab, ".give .opening", ".coin")
 }
 
-// These parts of a section are all inside it, and none is under a button.
-fn expect_whole(tab: BrowserTab, section: Str, parts: Str) {
-  boxes = tab.bounding_boxes(css("{section} :is({parts})"))
-  holder = tab.bounding_box(css(section))
+// These parts are all inside the box that could cut them off, and none is under a button.
+fn expect_whole(tab: BrowserTab, box: Str, parts: Str) {
+  boxes = tab.bounding_boxes(css("{box} :is({parts})"))
+  holder = tab.bounding_box(css(box))
   buttons = tab.bounding_boxes(css("button"))
   expect not boxes.is_empty()
   expect boxes.all(
-    box => is_inside(box, holder) and not buttons.any(button => button.overlaps(box))
+    part => is_inside(part, holder) and not buttons.any(button => button.overlaps(part))
   )
 }
 
@@ -251,7 +251,12 @@ fn pay_in_sight(tab: BrowserTab, width: Int, height: Int) {
   if tab.is_visible("Next") { move_on(tab, "Next") }
   expect_one_screenful(tab, width, height)
   if at_counter.shelf.chosen_things().size <= 3 and tab.has_text(css(".greeting"), "Hello.") {
-    expect_whole(tab, ".show", ".request, .request *")
+    expect_whole(tab, ".show .opening", ".request, .request *")
+  } else if not is_inside(
+    tab.bounding_box(css(".request")),
+    tab.bounding_box(css(".show .opening")),
+  ) {
+    expect tab.texts(css(".show .more")) == ["More"]
   }
 
   move_on(tab, "I paid")
@@ -309,4 +314,92 @@ test "on any screen, paying and being done need no scrolling, whatever she buys 
   tab.store(:local, "picture-basket-words", `{"is_spoken":true,"greeting":` + long_greeting + "}")
   load(tab, trips[1])
   pay_in_sight(tab, width, height)
+}
+
+test "on a small phone she sees her coins, then her request, with a button each way" {
+  (width, height) = each((360, 640), (568, 320))
+  tab = shopping_for(["Apple", "Juice", "Chips"])
+  tab.resize(width, height)
+  move_on(tab, "Go and pay")
+  expect faces(tab, ".give") == "$1 $1 $1" and tab.is_visible("I get back $0.16")
+  expect not tab.is_visible("I paid")
+
+  move_on(tab, "Next")
+  expect tab.texts(css(".request li b")) == ["1 × Apple", "1 × Juice", "1 × Chips"]
+  expect tab.is_visible("My change is $0.16.") and not tab.is_visible("More")
+  move_on(tab, "Back")
+  expect faces(tab, ".give") == "$1 $1 $1"
+  pay_in_sight(tab, width, height)
+  expect figures(tab) == ["$0.00", "$1.00 left", "$1.00"]
+}
+
+test "paying is one screen wherever there's room, and follows the window as it changes" {
+  tab = shopping_for(["Apple"])
+  move_on(tab, "Go and pay")
+  for (width, height) in screens {
+    tab.resize(width, height)
+    expect tab.is_visible("I give $0.60")
+    expect tab.is_visible("I paid") == (min(width, height) >= 600)
+  }
+}
+
+// She's at the counter on a phone, with an apple.
+fn at_coins_on_a_phone() -> BrowserTab {
+  tab = shopping_for(["Apple"])
+  tab.resize(360, 640)
+  tab.click("Go and pay")
+  tab
+}
+
+test "a run of quick taps doesn't carry her past the coins or the request, either way" {
+  tab = at_coins_on_a_phone()
+  move_on(tab, "Next")
+  expect tab.is_visible("I give $0.60")
+  for label in ["Next", "I paid", "Back"] { tab.click(label) }
+  expect tab.is_visible("I show this")
+  wait(1s)
+  for label in ["Back", "Back"] { tab.click(label) }
+  expect tab.is_visible("I give $0.60")
+}
+
+test "if another tab changes her coins, she sees the new ones before she can say that she paid" {
+  tab = at_coins_on_a_phone()
+  wait(1s)
+  (button, is_heard) = each(("Next", false), ("I paid", false), ("Back", false), ("", true))
+  if button != "Next" { move_on(tab, "Next") }
+  var elsewhere = saved_trip(tab)
+  elsewhere.change_purse(:count(25, 0))
+  load(tab, elsewhere, is_heard: is_heard)
+  if not is_heard { move_on(tab, button) }
+  expect faces(tab, ".give") == "$1" and saved_trip(tab) == elsewhere
+}
+
+// "More" brings each of these parts wholly into the box, and then she can go back to the top.
+fn expect_more_reveals(tab: BrowserTab, section: Str, parts: Str) {
+  targets = css("{section} {parts}")
+  at_top = tab.bounding_boxes(targets)
+  opening = tab.bounding_box(css("{section} .opening"))
+  var seen = at_top.map(part => is_inside(part, opening))
+  expect seen.has(false)
+  while tab.texts(css("{section} .more")) == ["More"] {
+    tab.click(css("{section} .more"))
+    for i, part in tab.bounding_boxes(targets) { seen[i] = seen[i] or is_inside(part, opening) }
+  }
+
+  expect not seen.has(false)
+  tab.click("To the top")
+  expect tab.bounding_boxes(targets) == at_top
+}
+
+test "what's too long for its box has a button that shows the rest" {
+  set_time_limit(240s)
+  (width, height) = each((320, 548), (568, 320))
+  tab = shopping_for([])
+  tab.resize(width, height)
+  load(tab, buying(List.filled(12, "Strawberry yogurt"), 720, :dollars, (2000, 40)))
+  expect_more_reveals(tab, ".give", ".coin")
+  move_on(tab, "Next")
+  expect_more_reveals(tab, ".show", ":is(p, li)")
+  move_on(tab, "I paid")
+  expect_more_reveals(tab, ".mine", ".picture")
 }

@@ -44,10 +44,13 @@ pub view Request(payment: Payment) {
     <div class="sums">
       for line in sums(payment) { <p>{line}</p> }
     </div>
-    <p class="ask">"Thank you."</p>
+    <p class="ask thanks">"Thank you."</p>
   </article>
+}
+
+pub view SayIt(payment: Payment) {
   if her_words.is_spoken {
-    <button class="big" on.click={her_words.say_aloud(spoken(payment))}>
+    <button class="big say-it" on.click={her_words.say_aloud(spoken(payment))}>
       <Icon name={icons.volume_2}/>"Say it for me"
     </button>
   }

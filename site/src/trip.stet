@@ -31,19 +31,30 @@ task catch_up {
   }
 }
 
-// Returns whether it changed the trip. A tap means what was on her screen, so if another tab has
-// saved a different trip, she's shown that instead.
+// Returns whether it changed the trip.
 pub fn tap(what: Tap) -> ignorable Bool {
+  if not is_tap_taken() { return false }
   shown = copy @now
-  var next = newest()
-  if settle.running or next != shown {
-    settle()
-    return false
-  }
-
+  var next = copy shown
   next.tap(what)
   @saved.set(next)
   next != shown
+}
+
+// A tap means what was on her screen, so if another tab has saved a different trip, she's shown
+// that instead.
+fn is_tap_taken() -> Bool {
+  shown = copy @now
+  if newest() == shown and not settle.running { return true }
+  settle()
+  false
+}
+
+// For a tap that changes her screen, and not the trip. Returns whether to act on it.
+pub fn look_elsewhere() -> Bool {
+  is_taken = is_tap_taken()
+  settle()
+  is_taken
 }
 
 // For a tap that changes what's under her finger.
