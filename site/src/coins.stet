@@ -51,6 +51,13 @@ table note_color(currency: Currency, value: Value) -> Literal {
 // In millimeters. A note is drawn smaller than it is, and no taller than the largest coin.
 const note_width = 54
 
+// How many millimeters wide and high it's drawn.
+pub fn size_of(currency: Currency, value: Value) -> (Int, Int) {
+  if currency.is_note(value) { return (note_width, note_width / 2) }
+  width = design(currency, value).0
+  (width, width)
+}
+
 // The CSS variable --mm says how large a millimeter is drawn.
 pub view Coin(currency: Currency, value: Value) {
   if currency.is_note(value) {

@@ -1,5 +1,6 @@
 import json
 import test_tabs { BoundingBox, BrowserTab, css, open_tab, wait }
+import ./purse { Purse }
 import ./sample
 import ./shop { Shop }
 
@@ -62,4 +63,23 @@ pub fn open_setup(tab: BrowserTab, button: Str = "Set up") {
   tab.click(button)
   tab.type("What is 6 × 7?", "42")
   tab.click("Open")
+}
+
+// Every coin of hers is drawn, or else every kind with its count, and nothing is cut off or
+// covered.
+pub fn expect_whole_purse(tab: BrowserTab, hers: Purse) {
+  piles = hers.coins.filter(pile => pile.count > 0).reversed()
+  counts = tab.texts(css(".my-purse .count"))
+  drawn = if counts.is_empty() {
+    piles.flat_map(pile => List.filled(pile.count, pile.value))
+  } else {
+    expect counts == piles.map(pile => "{pile.count}")
+    piles.map(pile => pile.value)
+  }
+
+  expect faces(tab, ".my-purse") == drawn.map(value => hers.currency.face(value)).join(" ")
+  room = tab.bounding_box(css(".my-purse .contents"))
+  expect tab.bounding_boxes(css(".contents :is(.coin, .count)")).all(part => is_inside(part, room))
+  expect tab.bounding_boxes(css(".contents .coin")).all(coin => coin.width >= 12.0)
+  expect not room.overlaps(tab.bounding_box("Go and pay"))
 }

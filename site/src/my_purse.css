@@ -1,21 +1,40 @@
 .my-purse {
-  --mm: clamp(1.25px, 0.62cqmin, 2.4px);
   display: flex;
   flex-direction: column;
   gap: 2.5cqh;
-  padding: var(--gutter);
+  padding: min(var(--gutter), 4.5cqh) var(--gutter);
   border-radius: 1.1rem;
   background: var(--pale-green);
 }
 
 h2 { margin: 0; color: var(--primary); font-size: clamp(0.95rem, 2.8vmin, 1.35rem) }
-p { margin: 0; text-align: center }
-.contents { display: grid; flex: 1; align-content: safe center; min-height: 0; overflow-y: auto }
+p { flex: 1; align-content: center; margin: 0; line-height: 1.2; text-align: center }
+
+/* The room is measured, so what's in it mustn't change its size. purse_layout.stet gives the scale. */
+.contents { display: grid; flex: 1; align-content: center; contain: size }
+.kinds { display: flex; flex-wrap: wrap; align-items: end; justify-content: center; gap: calc(var(--mm) * 3) }
+.kind { display: grid; justify-items: center }
+
+/* It's no wider than the smallest coin, and overlaps only the rim. */
+.count {
+  width: calc(var(--mm) * 16);
+  margin-top: calc(var(--mm) * -2);
+  border-radius: 1em;
+  background: var(--primary);
+  color: white;
+  font-size: calc(var(--mm) * 12);
+  line-height: calc(var(--mm) * (var(--count-height) + 2));
+  text-align: center;
+}
 
 @media (max-height: 40rem), (max-width: 30rem) {
   h2 { display: none }
 }
 
-@media (max-height: 30rem) {
-  .my-purse { --mm: 0.85px }
+/* A short panel has its button at the side, which leaves the coins its whole height. */
+@container (max-height: 8rem) {
+  .my-purse { flex-direction: row; gap: 0.4rem }
+  h2 { display: none }
+  button.big { flex-direction: column; gap: 0.1em; padding: 0 0.45em; font-size: 0.95rem }
+  button :global(svg) { font-size: 1.6rem }
 }

@@ -1,19 +1,65 @@
+import browser
 import icons { Icon }
-import ./coins { Coins }
+import ./card_grid { Room }
+import ./coins { Coin, Coins, size_of }
+import ./purse_layout { Kind }
 import ./trip
 
 pub view MyPurse() {
   <section class="my-purse" aria-label="My purse">
     <h2>"My purse"</h2>
-    <div class="contents">
-      if trip.money == 0 {
-        <p>"My purse is empty. A grown-up can add money."</p>
-      } else {
-        <Coins currency={trip.currency} piles={trip.now.purse.coins}/>
-      }
-    </div>
+    if trip.money == 0 {
+      <p>"My purse is empty. A grown-up can add money."</p>
+    } else {
+      <Contents/>
+    }
     <button class="primary big" disabled={trip.total == 0} on.click={trip.move_on(:go_to_pay)}>
       <Icon name={icons.hand_coins}/>"Go and pay"
     </button>
   </section>
+}
+
+view Contents() {
+  var room = Room { width: 0, height: 0 }
+
+  live largest_first = trip.now.purse.coins.filter(pile => pile.count > 0).reversed()
+  live kinds = @largest_first.map(pile => {
+    (width, height) = size_of(trip.currency, pile.value)
+    Kind { width, height, count: pile.count }
+  })
+
+  // The browser rounds these lengths, perhaps upward.
+  fn measure(element: HTMLElement) {
+    @room = Room {
+      width: max(0, element.client_width - 1),
+      height: max(0, element.client_height - 1),
+    }
+  }
+
+  fn keep_measuring(element: HTMLElement) {
+    measure(element)
+    ResizeObserver(_ => measure(element)).observe(element)
+  }
+
+  <div class="contents" on.mount={keep_measuring(element)}>
+    if purse_layout.arrange(@kinds, @room) is some(layout) {
+      <div
+        style.--mm="{F64(layout.scale) / 100.0}px"
+        style.--count-height="{purse_layout.count_height}"
+      >
+        if layout.is_counted {
+          <div class="kinds">
+            for pile in @largest_first key pile.value {
+              <div class="kind">
+                <Coin currency={trip.currency} value={pile.value}/>
+                <b class="count">"{pile.count}"</b>
+              </div>
+            }
+          </div>
+        } else {
+          <Coins currency={trip.currency} piles={trip.now.purse.coins}/>
+        }
+      </div>
+    }
+  </div>
 }

@@ -1,5 +1,10 @@
-import test_tabs
-import ./helpers { faces, shopping_for }
+import random
+import test_tabs { css }
+import ./helpers { expect_whole_purse, faces, is_inside, load, screens, shopping_for, window_of }
+import ./money { Currency }
+import ./purse { Purse }
+import ./sample
+import ./shop { Shop }
 
 with test_tabs
 
@@ -15,4 +20,45 @@ test "she can go and pay only for a basket that has something in it, and fits" {
   expect not tab.is_disabled("Go and pay")
   tab.click("Add Lollipop")
   expect not tab.is_visible("Go and pay")
+}
+
+fn purse_of(currency: Currency, count: fn() -> Int) -> Purse {
+  var hers = Purse(currency)
+  for value in currency.values() { hers.set_count(value, count()) }
+  hers
+}
+
+test "on any screen, her purse shows all of her money, with nothing cut off" {
+  set_time_limit(240s)
+  (width, height) = screens[each(0..screens.size)]
+  tab = shopping_for([])
+  tab.resize(width, height)
+  expect_whole_purse(tab, sample.shop().purse)
+  panel = tab.bounding_box(css(".my-purse"))
+  expect is_inside(panel, window_of(width, height))
+  expect tab.bounding_boxes(css(".my-purse > *")).all(part => is_inside(part, panel))
+
+  fullest = purse_of(:pounds, () => 99)
+  load(tab, Shop(sample.shop().shelf, fullest))
+  expect tab.texts(css(".my-purse .count")) == List.filled(11, "99")
+  expect_whole_purse(tab, fullest)
+
+  var dice = random.new(width * height)
+  for currency in Currency.all {
+    for most in [1, 3, 8] {
+      var hers = purse_of(currency, () => dice.below(most + 1))
+      hers.set_count(1, most)
+      load(tab, Shop(sample.shop().shelf, hers))
+      expect_whole_purse(tab, hers)
+    }
+  }
+}
+
+test "her coins are counted only while the window is too small for them all" {
+  tab = shopping_for([])
+  tab.resize(568, 320)
+  expect faces(tab, ".my-purse") == "$1 25¢ 10¢ 5¢ 1¢"
+  expect tab.texts(css(".my-purse .count")) == ["3", "2", "3", "3", "5"]
+  tab.resize(1024, 768)
+  expect tab.count(css(".my-purse .coin")) == 16 and tab.count(css(".my-purse .count")) == 0
 }

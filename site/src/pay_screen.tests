@@ -2,8 +2,8 @@ import json
 import random
 import test_tabs { BrowserTab, css, wait }
 import ./helpers {
-  faces, figures, is_inside, load, move_on, open_setup, saved_trip, screens, shopping_for,
-  window_of,
+  expect_whole_purse, faces, figures, is_inside, load, move_on, open_setup, saved_trip, screens,
+  shopping_for, window_of,
 }
 import ./item { Item, Price, Symbol, max_name_length }
 import ./piles { Count, Pile, count_all }
@@ -134,7 +134,7 @@ test "the counter draws just the coins and the things that the rules give it" (
 
   tab = shopping_for([])
   load(tab, start)
-  expect faces(tab, ".my-purse") == faces_of(currency, hers.coins)
+  expect_whole_purse(tab, hers)
   move_on(tab, "Go and pay")
   expect faces(tab, ".give") == faces_of(currency, payment.coins)
   expect tab.texts(css(".request li b")) == things and tab.texts(css(".request li span")) == costs
