@@ -326,6 +326,8 @@ test "on a small phone she sees her coins, then her request, with a button each 
 
   move_on(tab, "Next")
   expect tab.texts(css(".request li b")) == ["1 × Apple", "1 × Juice", "1 × Chips"]
+  tab.hide()
+  tab.show()
   expect tab.is_visible("My change is $0.16.") and not tab.is_visible("More")
   move_on(tab, "Back")
   expect faces(tab, ".give") == "$1 $1 $1"
