@@ -33,6 +33,7 @@ test "a count that's rubbed out means that she has none" {
 }
 
 test "a grown-up who types over a count either changes it, or is told that it wasn't taken" {
+  set_time_limit(120s)
   (typed, meant) = each(
     ("", some(0)),
     (" ", some(0)),

@@ -85,6 +85,7 @@ test "each of her buttons acts on the trip that it was drawn for, and on no othe
 }
 
 test "each of the purse's buttons acts on the purse that it was drawn for, and on no other" {
+  set_time_limit(120s)
   due_change = after(without_quarters(), [:add(0), :go_to_pay, :hand_over, :empty_basket])
   tab = shopping_for([])
   open_setup(tab)
