@@ -1,5 +1,6 @@
 // Something that the store sells, as a grown-up has described it.
 import json { Json }
+import unicode
 import ./piles
 
 pub table Symbol | title: Str     | usual_tint: Tint {
@@ -47,7 +48,26 @@ pub Tint is Json
 
 pub const max_name_length = 24
 
+type Amount = Decimal(2)
 pub type Price = Int where 1 <= it <= piles.max_value
+
+// Reads a price as a person types it: with a point or a comma, in the digits of any keyboard.
+pub fn read_price(typed: Str) -> Price? {
+  var plain = ""
+  for letter in unicode.trim(typed).chars {
+    if letter is '.' | ',' | '٫' {
+      plain.add(".")
+    } else {
+      plain.add("{try unicode.digit_value(letter)}")
+    }
+  }
+
+  if plain.cut('.').1 is some(decimals) and decimals.size > 2 { return none }
+  Price.of((try Amount.read(plain)).units)
+}
+
+// A price as a field shows it.
+pub fn write_price(price: Price) -> Text { Amount.units(price).text() }
 
 pub data Item { name: Text, symbol: Symbol, tint: Tint, price: Price }
 pub Item is Json

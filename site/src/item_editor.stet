@@ -1,17 +1,15 @@
 // The dialog in which a grown-up fills, changes or clears one place on the shelf.
 import widgets/dialog
-import ./item { Item, Price, Symbol, Tint, max_name_length }
+import ./item { Item, Symbol, Tint, max_name_length, read_price, write_price }
 import ./picture { Picture }
 import ./shelf { Position }
 import ./trip
-
-type Amount = Decimal(2)
 
 pub view ItemEditor(position: Position, original: Item?, on.close) {
   var name = original?.name else Symbol.apple.title
   var symbol = original?.symbol else Symbol.apple
   var tint = original?.tint else Symbol.apple.usual_tint
-  var amount = original.map(it => Amount.units(it.price))
+  var amount = original.map(it => write_price(it.price)) else ""
   var problem = ""
 
   live is_hers = trip.places[position].chosen > 0
@@ -27,7 +25,7 @@ pub view ItemEditor(position: Position, original: Item?, on.close) {
   fn save() {
     if @name.is_blank() {
       @problem = "Give it a name, for the cashier to read."
-    } else if @amount is some(typed) and Price.of(typed.units) is some(price) {
+    } else if read_price(@amount) is some(price) {
       stock(Item { name: @name.trim(), symbol: @symbol, tint: @tint, price })
     } else {
       @problem = "Enter a price from 0.01 to 99.99."

@@ -58,9 +58,19 @@ test "a bad price isn't saved, and neither is a form that's abandoned" {
   tab.type("Name", "Pear")
   tab.type("Price ($)", each("", "0", "-1", "100", "cheap", "0.605"))
   tab.click("Save")
+  expect tab.texts(css("dialog [role=alert]")) == ["Enter a price from 0.01 to 99.99."]
   tab.click("Cancel")
   tab.click("Change Apple")
   expect tab.value("Name") == "Apple" and tab.value("Price ($)") == "0.60"
+}
+
+test "a price can be typed with a comma" {
+  tab = shopping_for([])
+  open_setup(tab)
+  tab.click("Change Apple")
+  tab.type("Price ($)", "1,50")
+  tab.click("Save")
+  expect tab.texts(css(".tile .price"))[0] == "$1.50"
 }
 
 test "a thing needs a name" {
