@@ -17,6 +17,8 @@
   --pale-green: #e2eee4;
   --pale-amber: #fbebcb;
   --amber: #87560f;
+  --pale-blue: #dfecf7;
+  --blue: #2b5d86;
 }
 
 body { background: var(--cream); color: var(--ink) }

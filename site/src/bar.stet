@@ -33,7 +33,7 @@ pub view Bar() {
     </p>
     <div class="tube">
       for at, place in trip.places key at {
-        item = place.item else continue
+        item = place.item_today() else continue
         percent = percent_of_tube(item.price * place.chosen, trip.money)
         <div id="fill-{at}" style.width="{percent}%" style.background-color={item.tint.color}></div>
       }

@@ -37,6 +37,8 @@ h2 {
   font-size: clamp(0.7rem, 1.9vmin, 1rem);
 }
 
+.spot .marked { background: var(--pale-blue) }
+
 .minus, .count {
   position: absolute;
   right: -0.2em;

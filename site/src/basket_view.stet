@@ -1,6 +1,7 @@
 // Each thing has a spot of its own in the basket, so taking one out never shifts another.
 import icons { Icon }
 import ./picture { Picture }
+import ./price_mark { PriceMark, mark_in_words }
 import ./trip
 
 pub view BasketView() {
@@ -13,11 +14,13 @@ pub view BasketView() {
           if place.chosen > 0 and place.item is some(item) {
             <button
               class="plain"
+              class.marked={place.today.price is not none}
               aria-label="Take out {item.name}"
-              aria-description="{place.chosen} in the basket"
+              aria-description="{place.chosen} in the basket{mark_in_words(place.today)}"
               on.click={trip.tap(:take_out(at))}
             >
               <Picture symbol={item.symbol} tint={item.tint}/>
+              <PriceMark today={place.today}/>
               <span class="minus"><Icon name={icons.minus}/></span>
               if place.chosen > 1 { <span class="count">"{place.chosen}"</span> }
             </button>

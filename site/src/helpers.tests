@@ -1,7 +1,9 @@
 import json
 import test_tabs { BoundingBox, BrowserTab, css, open_tab, wait }
+import ./item { Price }
 import ./purse { Purse }
 import ./sample
+import ./shelf { Correction }
 import ./shop { Shop }
 
 // A laptop, a tablet held both ways, a narrow window, and two phones held both ways. The last two
@@ -37,6 +39,12 @@ pub fn counted_sample() -> Shop {
   shop.change_purse(:end_practice)
   for pile in sample.shop().purse.coins { shop.change_purse(:count(pile.value, pile.count)) }
   shop
+}
+
+// That trip, once the cashier has given the thing at `at` this price.
+pub fn priced(take trip: Shop, at: Int, price: Price) -> Shop {
+  trip.correct(Map.of([at], it => (it, Correction { price })))
+  trip
 }
 
 // Opens that shop, or the trip that another tab has begun, and taps these things.

@@ -1,5 +1,5 @@
 import test_tabs { css, open_tab }
-import ./helpers { move_on, open_setup, shopping_for }
+import ./helpers { load, move_on, open_setup, priced, saved_trip, shopping_for }
 
 type FakeVoice {}
 
@@ -68,4 +68,16 @@ test "with practice money, it tells the cashier so" {
   expect Voice.say.calls[1].args.words
     == "I would like to buy 1 Milk, please. This is only practice. "
       + "My money hasn't been counted yet. Thank you."
+}
+
+test "her request is written and spoken at today's price" {
+  tab = shopping_for(["Milk", "Milk"])
+  tab.store(:local, "picture-basket-words", `{"is_spoken":true}`)
+  load(tab, priced(saved_trip(tab), 3, 99))
+  for label in ["Go and pay", "Say it for me"] { move_on(tab, label) }
+  expect tab.texts(css(".request li b, .request li span")) == ["2 × Milk", "$1.98"]
+  expect Voice.say.calls.map(call => call.args.words) == [
+    "I would like to buy 2 Milk, please. It comes to $1.98. I am giving you $2.00. "
+      + "My change is $0.02. Thank you.",
+  ]
 }

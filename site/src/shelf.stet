@@ -1,7 +1,7 @@
 // The shelf has a fixed number of places, and the basket is just a count at each one. So there's no
 // list to close up or to sort, and no way for a picture to move.
 import json { Json }
-import ./item { Item }
+import ./item { Item, Price }
 import ./piles { Pile, is_part_of, sum_of, worth }
 
 pub const place_count = 12
@@ -10,11 +10,40 @@ pub const max_chosen = 9
 pub type Position = Int where 0 <= it < place_count
 pub type Chosen = Int where 0 <= it <= max_chosen
 
-pub data Place { item: Item? = none, chosen: Chosen = 0 } where item is not none or chosen == 0
+// How the store differs from her shelf, until she empties her basket.
+pub data Today { price: Price? = none }
+pub Today is Json
+
+// What the cashier says of one thing.
+pub data Correction { price: Price }
+
+pub data Place { item: Item? = none, chosen: Chosen = 0, today: Today = Today {} }
+  where if item is some(usual) {
+    today.price != usual.price
+  } else {
+    chosen == 0 and today == Today {}
+  }
+
 pub Place is Json
 
+pub fn Place.is_changed(self) -> Bool { @today != Today {} }
+
+// The thing as she and the cashier see it. `item` keeps the usual price.
+pub fn Place.item_today(self) -> Item? {
+  claim (result is none) == (@item is none)
+  claim if @item is some(usual) {
+    result == Item { ..usual, price: @today.price else usual.price }
+  }
+
+  usual = try @item
+  if @today.price is some(price) { Item { ..usual, price } } else { usual }
+}
+
+// What the cashier would say of it if nothing more were different.
+pub fn Place.as_it_stands(self) -> Correction? { Correction { price: (try @item_today()).price } }
+
 fn Place.pile(self) -> Pile {
-  Pile { value: if @item is some(item) { item.price } else { 0 }, count: @chosen }
+  Pile { value: if @item_today() is some(item) { item.price } else { 0 }, count: @chosen }
 }
 
 pub type Shelf { pub readonly places: List<Place> }
@@ -28,7 +57,7 @@ pub fn Shelf.basket(self) -> List<Pile> {
   claim result.size == @places.size
   claim every at, place in @places {
     result[at].count == place.chosen
-      and if place.item is some(item) { result[at].value == item.price }
+      and if place.item is some(item) { result[at].value == (place.today.price else item.price) }
   }
 
   @places.map(place => place.pile())
@@ -42,7 +71,10 @@ pub fn Shelf.total(self) -> Int {
 
 // What's shown for one place: its own thing with the part's count, or nothing if that count is 0.
 spec fn Shelf.thing_at(self, part: [Pile], at: Int) -> [(Item, Int)] {
-  if @places.get(at)?.item is some(item) and part.get(at) is some(pile) and pile.count > 0 {
+  if @places.get(at) is some(place)
+      and place.item_today() is some(item)
+      and part.get(at) is some(pile)
+      and pile.count > 0 {
     [(item, pile.count)]
   } else {
     []
@@ -62,7 +94,7 @@ pub fn Shelf.things_in(self, part: [Pile]) -> List<(Item, Int)> {
 
   var things = List<(Item, Int)>()
   for at, pile in part {
-    if pile.count > 0 and @places[at].item is some(item) { things.push((item, pile.count)) }
+    if pile.count > 0 and @places[at].item_today() is some(item) { things.push((item, pile.count)) }
   }
 
   things
@@ -72,12 +104,12 @@ pub fn Shelf.things_in(self, part: [Pile]) -> List<(Item, Int)> {
 pub fn Shelf.chosen_things(self) -> List<(Item, Int)> {
   claim every place in @places {
     if place.chosen > 0 {
-      place.item is some(item) and result.has((item, place.chosen))
+      place.item_today() is some(item) and result.has((item, place.chosen))
     }
   }
 
   claim every (item, count) in result {
-    count > 0 and any place in @places { place.item == item and place.chosen == count }
+    count > 0 and any place in @places { place.item_today() == item and place.chosen == count }
   }
 
   claim result.sum(((item, count)) => item.price * count) == @total()
@@ -97,14 +129,15 @@ pub fn Shelf.put_back(edit self, way: [Pile]) {
   proved require is_part_of(way, @basket())
   claim sum_of(@basket()) == sum_of(old @basket()) - sum_of(way)
   claim every at, place in old @places {
-    @places[at].item == place.item and @places[at].chosen == place.chosen - way[at].count
+    @places[at] == Place { ..place, chosen: @places[at].chosen }
+      and @places[at].chosen == place.chosen - way[at].count
   }
 
   for at, pile in way {
     invariant @places.size == place_count
     invariant sum_of(@basket()) == sum_of(old @basket()) - sum_of(way[..at])
     invariant every i, place in old @places {
-      @places[i].item == place.item
+      @places[i] == Place { ..place, chosen: @places[i].chosen }
         and @places[i].chosen == place.chosen - (if i < at { way[i].count } else { 0 })
     }
 
@@ -113,7 +146,16 @@ pub fn Shelf.put_back(edit self, way: [Pile]) {
 }
 
 pub fn Shelf.empty_basket(edit self) {
-  for edit place in @places { place.chosen = 0 }
+  for edit place in @places { place = Place { ..place, chosen: 0, today: Today {} } }
+}
+
+// The corrections are keyed by position.
+pub fn Shelf.correct(edit self, corrections: Map<Int, Correction>) {
+  for at, edit place in @places {
+    if corrections.get(at) is some(said) and place.item is some(usual) {
+      place.today = Today { price: if said.price == usual.price { none } else { said.price } }
+    }
+  }
 }
 
 // Why a place wasn't changed. A twin is the thing elsewhere that has the same picture and color.
@@ -125,7 +167,7 @@ pub spec fn Shelf.shows(self, at: Int, item: Item) -> Bool {
 }
 
 // Fills, changes or clears a place. What she has chosen is hers, so this refuses to change anything
-// about it but its price.
+// about it but its price. Whatever the store said of that place is dropped.
 pub fn Shelf.stock(edit self, at: Position, item: Item?) -> Refusal? {
   if @places[at].chosen > 0 and @places[at].item is some(hers) {
     replacement = item else return Refusal.in_her_basket
@@ -133,7 +175,7 @@ pub fn Shelf.stock(edit self, at: Position, item: Item?) -> Refusal? {
   }
 
   if item is some(new) and @new_twin(at, new) is some(twin) { return Refusal.twin(twin) }
-  @places[at].item = item
+  @places[at] = Place { ..@places[at], item, today: Today {} }
   none
 }
 

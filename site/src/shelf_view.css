@@ -30,6 +30,8 @@
 }
 
 .tile.chosen { border-color: var(--primary) }
+.tile.marked { background: var(--pale-blue) }
+.marked .price { color: var(--blue); font-weight: 700 }
 .name { overflow: hidden; font-weight: 700; text-overflow: ellipsis; white-space: nowrap }
 
 .count {
@@ -55,4 +57,7 @@
     background: var(--pale-amber);
     font-size: 0.9em;
   }
+
+  .marked { --mark-top: 0.9em }
+  .marked .price { background: var(--pale-blue) }
 }

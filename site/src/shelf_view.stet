@@ -1,7 +1,8 @@
 import ./her_words
 import ./item { Item }
 import ./picture { Picture }
-import ./shelf { Position }
+import ./price_mark { PriceMark, mark_in_words }
+import ./shelf { Position, Today }
 import ./trip
 
 // The name is said only if the tap was taken, so that what she hears is what happened.
@@ -12,12 +13,13 @@ fn choose(at: Position, name: Str) {
 pub view ShelfView() {
   <Shelves>
     for at, place in trip.places key at {
-      if place.item is some(item) {
+      if place.item_today() is some(item) {
         <Tile
           item={item}
           chosen={place.chosen}
+          today={place.today}
           aria-label="Add {item.name}"
-          aria-description={trip.currency.write(item.price)}
+          aria-description="{trip.currency.write(item.price)}{mark_in_words(place.today)}"
           on.click={choose(at, item.name)}
         />
       } else {
@@ -31,11 +33,18 @@ pub view Shelves(children: view()) {
   <section class="shelves" aria-label="Shelf">children()</section>
 }
 
-pub view Tile(item: Item, chosen: Int, ...button) {
-  <button type="button" class="plain place tile" class.chosen={chosen > 0} ...>
+pub view Tile(item: Item, chosen: Int, today: Today = Today {}, ...button) {
+  <button
+    type="button"
+    class="plain place tile"
+    class.chosen={chosen > 0}
+    class.marked={today.price is not none}
+    ...
+  >
     <Picture symbol={item.symbol} tint={item.tint}/>
     <span class="name">{item.name}</span>
     <span class="price">{trip.currency.write(item.price)}</span>
+    <PriceMark today={today}/>
     if chosen > 0 { <span class="count">"{chosen}"</span> }
   </button>
 }

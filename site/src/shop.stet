@@ -1,4 +1,5 @@
-// A shopping trip. It changes in just two ways: by one of her taps, or by a grown-up's change.
+// A shopping trip. It changes in just three ways: by one of her taps, by a grown-up's change, or by
+// what the cashier says.
 import json { Json }
 import ./item { Item }
 import ./money { Currency }
@@ -6,7 +7,7 @@ import ./paying { Payment }
 import ./piles { Count, Pile, is_part_of, splits_into, sum_of, worth }
 import ./purse { Purse }
 import ./putting_back { is_just_enough, keeps_if_affordable }
-import ./shelf { Position, Refusal, Shelf, max_chosen, place_count }
+import ./shelf { Correction, Place, Position, Refusal, Shelf, Today, max_chosen, place_count }
 
 // `purse_before` lets her take back a mistaken "I paid". It's none once a grown-up has changed the
 // purse, which settles the payment: their count is the newer one, and mustn't be undone.
@@ -104,6 +105,12 @@ spec fn Shop.stage_after(self, tap: Tap) -> Stage {
 pub fn Shop.tap(edit self, tap: Tap) {
   // No tap moves a picture.
   claim every at in 0..place_count { @shelf.places[at].item == (old @shelf).places[at].item }
+
+  // Today's changes last until she empties her basket, and no longer.
+  spec is_ending = old @stage is :paid(_) and tap is :empty_basket
+  claim every at, place in (old @shelf).places {
+    @shelf.places[at].today == if is_ending { Today {} } else { place.today }
+  }
 
   // Nothing leaves the basket but what she has asked to take out.
   claim every at in 0..place_count {
@@ -204,6 +211,35 @@ fn Shop.hand_over(edit self) {
   @purse.spend(payment)
 }
 
+// The corrections are keyed by position. Once she has paid, it's too late for them.
+pub fn Shop.correct(edit self, corrections: Map<Int, Correction>) {
+  // Nothing that the cashier enters changes what's in her basket, a usual price or her purse.
+  claim every at, place in (old @shelf).places {
+    @shelf.places[at] == Place { ..place, today: @shelf.places[at].today }
+  }
+
+  claim identical(@purse, old @purse)
+
+  // Each thing is then just as the cashier said, or else as it was.
+  claim every at, place in (old @shelf).places {
+    if old @stage is not :paid(_)
+        and corrections.get(at) is some(said)
+        and place.item is some(usual) {
+      (@shelf.places[at].today.price else usual.price) == said.price
+    } else {
+      @shelf.places[at] == place
+    }
+  }
+
+  // If anything has changed, she's the one who decides how to go on.
+  claim @stage == if @shelf == old @shelf { old @stage } else { Stage.choosing }
+
+  if @stage is :paid(_) { return }
+  before = copy @shelf
+  @shelf.correct(corrections)
+  if @shelf != before { @stage = :choosing }
+}
+
 // It's refused if that would take away or disguise something in her basket, or make two things look
 // alike.
 pub fn Shop.stock(edit self, position: Position, item: Item?) -> Refusal? {
@@ -217,6 +253,16 @@ pub fn Shop.stock(edit self, position: Position, item: Item?) -> Refusal? {
     @shelf.places[position].item is some(now) and now.looks_like(hers)
   } else {
     result is not some(:in_her_basket)
+  }
+
+  // It drops what the store said of that place, and of no other.
+  claim every at, place in (old @shelf).places {
+    @shelf.places[at]
+      == if at == position and result is none {
+        Place { item, chosen: place.chosen }
+      } else {
+        place
+      }
   }
 
   // Two things look alike afterwards only if they did before.

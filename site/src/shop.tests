@@ -1,4 +1,4 @@
-import ./helpers { counted_sample }
+import ./helpers { counted_sample, priced }
 import ./sample
 
 const apple = 0
@@ -90,4 +90,17 @@ test "ending practice a second time doesn't empty her real purse" {
   var shop = counted_sample()
   shop.change_purse(:end_practice)
   expect shop == counted_sample()
+}
+
+test "a different price takes her back to choosing, and the same price leaves her where she was" {
+  paying = after([:add(apple), :go_to_pay])
+  expect priced(paying, apple, 60) == paying
+  cheaper = priced(paying, apple, 59)
+  expect cheaper.stage is :choosing and cheaper.shelf.total() == 59
+  expect priced(cheaper, apple, 60) == after([:add(apple)])
+}
+
+test "it's too late for a different price once she has paid" {
+  paid = after([:add(apple), :go_to_pay, :hand_over])
+  expect priced(paid, apple, 61) == paid
 }
