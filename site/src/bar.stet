@@ -32,9 +32,10 @@ pub view Bar() {
       </span>
     </p>
     <div class="tube">
+      basket = trip.now.shelf.basket()
       for at, place in trip.places key at {
-        item = place.item_today() else continue
-        percent = percent_of_tube(item.price * place.chosen, trip.money)
+        item = place.item else continue
+        percent = percent_of_tube(basket[at].value * basket[at].count, trip.money)
         <div id="fill-{at}" style.width="{percent}%" style.background-color={item.tint.color}></div>
       }
     </div>

@@ -8,7 +8,7 @@ pub view BasketView() {
   <section class="basket" aria-label="My basket" tabindex="-1">
     <h2>"My basket"</h2>
     <div class="spots">
-      if trip.total == 0 { <p class="hint">"Tap a picture to choose it."</p> }
+      if trip.things.is_empty() { <p class="hint">"Tap a picture to choose it."</p> }
       for at, place in trip.places key at {
         <div class="spot">
           if place.chosen > 0 and place.item is some(item) {
@@ -19,7 +19,7 @@ pub view BasketView() {
               aria-description="{place.chosen} in the basket{mark_in_words(place.today)}"
               on.click={trip.tap(:take_out(at))}
             >
-              <Picture symbol={item.symbol} tint={item.tint}/>
+              <Picture symbol={item.symbol} tint={item.tint} is_crossed_out={place.today.is_sold_out}/>
               <PriceMark today={place.today}/>
               <span class="minus"><Icon name={icons.minus}/></span>
               if place.chosen > 1 { <span class="count">"{place.chosen}"</span> }

@@ -1,12 +1,12 @@
 import test_tabs { BoundingBox, BrowserTab, css, open_tab, wait }
 import ./helpers {
   counted_sample, figures, is_inside, load, move_on, open_setup, priced, saved_trip, screens,
-  shopping_for, window_of,
+  shopping_for, sold_out, window_of,
 }
 import ./item { Item, Symbol, max_name_length }
 import ./purse { Purse }
 import ./sample
-import ./shelf { Shelf, place_count }
+import ./shelf { Shelf, Thing, place_count }
 import ./shop { Shop }
 
 with test_tabs
@@ -64,7 +64,8 @@ test "each picture adds and takes out its own thing, at its own spot in the bask
     thing = place.item else panic("the sample shelf is full")
     picture = "[data-symbol={thing.symbol.name}]"
     tab.click(css(".place:nth-child({at + 1}) {picture}"))
-    expect saved_trip(tab).shelf.chosen_things() == [(thing, 1)]
+    expect saved_trip(tab).shelf.chosen_things()
+      == [Thing { item: thing, count: 1, is_sold_out: false }]
     tab.click(css(".spot:nth-child({at + 1}) {picture}"))
     expect saved_trip(tab) == sample.shop()
   }
@@ -149,6 +150,31 @@ test "no picture moves for empty places, long names or large amounts" {
     expect_all_at_home(tab, homes)
     expect not tab.overflows_horizontally(css("html"))
   }
+}
+
+test "no picture moves for today's changes, and her corner says what's wrong without scrolling" {
+  set_time_limit(240s)
+  (width, height) = screens[each(0..screens.size)]
+  tab = open_tab("/")
+  tab.resize(width, height)
+  homes = find_homes(tab)
+  var changed = saved_trip(tab)
+  for at in 0..place_count {
+    if at % 3 != 0 { changed = priced(changed, at, 9999) }
+    if at % 2 == 0 { changed = sold_out(changed, at) }
+  }
+
+  load(tab, changed)
+  expect tab.count(css(".price-mark")) == 2 * 8 and tab.count(css(".basket .cross")) == 6
+  expect pictures(tab) == homes and not tab.overflows_horizontally(css("html"))
+  for part in tab.bounding_boxes(css("html, .app, section, button, .put-back h2")) {
+    expect is_inside(part, window_of(width, height))
+  }
+
+  // The heading covers no button, and isn't clipped away, or it couldn't be clicked.
+  heading = tab.bounding_box(css("h2", text: "Sold out. I can put back…"))
+  expect not tab.bounding_boxes(css("button")).any(button => button.overlaps(heading))
+  tab.click(css(".put-back h2"))
 }
 
 test "no picture moves when practice ends, and her basket keeps what's in it" {

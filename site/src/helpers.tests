@@ -43,7 +43,14 @@ pub fn counted_sample() -> Shop {
 
 // That trip, once the cashier has given the thing at `at` this price.
 pub fn priced(take trip: Shop, at: Int, price: Price) -> Shop {
-  trip.correct(Map.of([at], it => (it, Correction { price })))
+  trip.correct(Map.of([at], it => (it, Correction { price, is_sold_out: false })))
+  trip
+}
+
+// That trip, once the cashier has said that the thing at `at` is sold out.
+pub fn sold_out(take trip: Shop, at: Int) -> Shop {
+  said = trip.shelf.places[at].as_it_stands() else panic("nothing is at {at}")
+  trip.correct(Map.of([at], it => (it, Correction { ..said, is_sold_out: true })))
   trip
 }
 

@@ -8,6 +8,7 @@ import ./paying { Payment, likely_change }
 import ./picture { Picture }
 import ./piles { worth }
 import ./request { Request, SayIt }
+import ./shelf { Thing }
 import ./shop { Receipt }
 import ./trip
 
@@ -85,7 +86,7 @@ pub view DoneScreen(receipt: Receipt) {
         <h2><Icon name={icons.smile}/>"All done. These are mine."</h2>
         <Fitted>
           <ul>
-            for i, (item, count) in trip.things key i {
+            for i, Thing { item, count, .. } in trip.things key i {
               <li><Picture symbol={item.symbol} tint={item.tint}/>"{count} × {item.name}"</li>
             }
           </ul>

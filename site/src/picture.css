@@ -19,3 +19,7 @@
 .biscuit { fill: #e8c48c }
 .dark { fill: #7d543a }
 .metal { fill: #d3d7da }
+
+/* She can still tell what it is. */
+.crossed-out > :not(.cross) { opacity: 0.5 }
+.cross { stroke-width: 8 }

@@ -1,9 +1,10 @@
 // The drawn symbols. A shape with no class is filled with the item's tint.
 import ./item { Symbol, Tint }
 
-pub view Picture(symbol: Symbol, tint: Tint) {
+pub view Picture(symbol: Symbol, tint: Tint, is_crossed_out: Bool = false) {
   <svg
     class="picture"
+    class.crossed-out={is_crossed_out}
     viewBox="0 0 100 100"
     aria-hidden="true"
     data-symbol={symbol.name}
@@ -157,5 +158,6 @@ pub view Picture(symbol: Symbol, tint: Tint) {
         <path class="shine" d="M32 76l9-9 5 10 9-10 5 10 8-9"/>
       }
     }
+    if is_crossed_out { <path class="cross" d="M12 12l76 76M88 12L12 88"/> }
   </svg>
 }

@@ -8,5 +8,6 @@ pub view PriceMark(today: Today) {
 
 // For a screen reader, to follow the rest of a button's description.
 pub fn mark_in_words(today: Today) -> Str {
+  if today.is_sold_out { return ", sold out" }
   if today.price is not none { ", a different price today" } else { "" }
 }

@@ -1,5 +1,6 @@
 /* It's amber and not red, since she has done nothing wrong. */
 .put-back {
+  position: relative;
   display: flex;
   flex-direction: column;
   gap: 2.5cqh;
@@ -74,4 +75,15 @@ h2 { margin: 0; color: var(--amber); font-size: clamp(0.95rem, 2.8vmin, 1.35rem)
 /* A phone on its side needs the heading's room for the cards. The bar still says "too much". */
 @media (max-height: 30rem) {
   h2 { position: absolute; clip-path: inset(50%) }
+
+  /* Nothing else says "Sold out", so that heading becomes a tab on the corner's top edge. */
+  h2.sold-out {
+    bottom: calc(100% - 3px);
+    padding-inline: 0.6em;
+    border-radius: 0.6em 0.6em 0 0;
+    background: var(--pale-amber);
+    clip-path: none;
+    font-size: 0.8rem;
+    line-height: 1.3;
+  }
 }

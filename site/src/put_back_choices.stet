@@ -3,6 +3,7 @@ import icons { Icon }
 import ./card_grid { Grid, Room }
 import ./picture { Picture }
 import ./piles { Pile }
+import ./shelf { Thing }
 import ./trip
 
 pub view PutBackChoices() {
@@ -21,7 +22,9 @@ pub view PutBackChoices() {
   }
 
   <section class="put-back" aria-labelledby="put-back-title">
-    <h2 id="put-back-title">"Too much. I can put back…"</h2>
+    <h2 id="put-back-title" class.sold-out={trip.has_sold_out}>
+      if trip.has_sold_out { "Sold out. I can put back…" } else { "Too much. I can put back…" }
+    </h2>
     <div class="room" on.mount={keep_measuring(element)}>
       if card_grid.arrange(@ways.size, @most_pictures, @room) is some(grid) {
         <Cards ways={@ways} grid={grid}/>
@@ -71,13 +74,13 @@ view Cards(ways: List<List<Pile>>, grid: Grid) {
 
 view Way(way: List<Pile>) {
   live things = trip.now.shelf.things_in(way)
-  live words = @things.map(((item, count)) => "{count} {item.name}").join(" and ")
+  live words = @things.map(thing => "{thing.count} {thing.item.name}").join(" and ")
 
   <button class="plain way" aria-label="Put back {@words}" on.click={trip.move_on(:put_back(way))}>
     <span class="things">
-      for i, (item, count) in @things key i {
+      for i, Thing { item, count, is_sold_out } in @things key i {
         <span class="thing">
-          <Picture symbol={item.symbol} tint={item.tint}/>
+          <Picture symbol={item.symbol} tint={item.tint} is_crossed_out={is_sold_out}/>
           if count > 1 { <span class="count">"{count}"</span> }
         </span>
       }

@@ -1,5 +1,8 @@
 import test_tabs { BoundingBox, BrowserTab, css }
-import ./helpers { counted_sample, figures, is_inside, load, screens, shopping_for, window_of }
+import ./helpers {
+  counted_sample, figures, is_inside, load, move_on, saved_trip, screens, shopping_for, sold_out,
+  window_of,
+}
 import ./shop { Shop }
 
 with test_tabs
@@ -25,6 +28,23 @@ test "when no one thing is enough, she's offered several together" {
   expect tab.count(css(".way")) == 4 and tab.count(css(".way .picture")) == 8
   tab.click("Put back 1 Juice and 1 Ball")
   expect figures(tab)[0] == "$3.15"
+}
+
+test "a sold-out thing stays in her basket, crossed out and free, until she puts it back" {
+  tab = shopping_for(["Chips", "Chips"])
+  expect tab.count(css(".cross")) == 0
+  load(tab, sold_out(saved_trip(tab), 4))
+  tab.click("Add Chips")
+  expect tab.texts(css(".basket .count")) == ["2"] and tab.count(css(".hint")) == 0
+  for part in [".tile", ".basket", ".way"] {
+    expect tab.attribute(css("{part} .picture:has(.cross)"), "data-symbol") == "chips"
+  }
+
+  tab.click("Add Apple")
+  expect figures(tab) == ["$0.60", "$3.40 left", "$4.00"] and not tab.is_visible("Go and pay")
+  expect tab.texts(css(".put-back h2")) == ["Sold out. I can put back…"]
+  move_on(tab, "Put back 2 Chips")
+  expect tab.is_enabled("Go and pay") and tab.count(css(".cross")) == 1
 }
 
 fn positions(tab: BrowserTab) -> List<BoundingBox> {

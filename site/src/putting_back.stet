@@ -1,4 +1,5 @@
-// What she could put back when the basket costs more than she has.
+// What she could put back when the basket costs more than she has, or has something that's sold
+// out. No price is 0, so a pile that's worth nothing is sold out, and goes back in every way.
 //
 // A big basket has thousands of ways, which would be no help to her. So there's one for each thing
 // that she might want most: keep that, and then keep whatever else still fits.
@@ -7,34 +8,44 @@ import ./piles { Pile, count_all, is_part_of, sum_of, worth }
 // What the basket would cost without the things in `way`.
 spec fn total_after(basket: [Pile], way: [Pile]) -> Int { sum_of(basket) - sum_of(way) }
 
-// The way is enough, and there's nothing in it that she could have kept.
+pub spec fn can_stay_as_it_is(basket: [Pile], money: Int) -> Bool {
+  sum_of(basket) <= money and every pile in basket { pile.value > 0 or pile.count == 0 }
+}
+
+// The way is enough, has all that's sold out, and has nothing else that she could have kept.
 pub spec fn is_just_enough(way: [Pile], basket: [Pile], money: Int) -> Bool {
-  is_part_of(way, basket) and total_after(basket, way) <= money and every pile in way {
-    pile.count == 0 or total_after(basket, way) + pile.value > money
+  is_part_of(way, basket) and total_after(basket, way) <= money and every i, pile in way {
+    if pile.value == 0 {
+      pile.count == basket[i].count
+    } else {
+      pile.count == 0 or total_after(basket, way) + pile.value > money
+    }
   }
 }
 
-// The way leaves her at least one from the pile `at`, if she chose any and has the money for one.
+// The way leaves her at least one from the pile `at`, if she chose any and can buy one.
 pub spec fn keeps_if_affordable(way: [Pile], basket: [Pile], money: Int, at: Int) -> Bool {
   0 <= at < min(way.size, basket.size)
-    and if basket[at].count > 0 and basket[at].value <= money { way[at].count < basket[at].count }
+    and if basket[at].count > 0 and 0 < basket[at].value <= money {
+      way[at].count < basket[at].count
+    }
 }
 
 // Each way says how many of each pile go back. Those with the fewest things come first.
 pub fn ways(basket: [Pile], money: Int) -> List<List<Pile>> {
   require money >= 0
   claim every way in result { is_just_enough(way, basket, money) }
-  claim result.is_empty() == (sum_of(basket) <= money)
+  claim result.is_empty() == can_stay_as_it_is(basket, money)
   claim every way in result { result.count(other => other == way) == 1 }
 
   // She's never left without a way to keep something that she can afford.
-  claim if sum_of(basket) > money {
+  claim if not can_stay_as_it_is(basket, money) {
     every i in 0..basket.size {
       any way in result { keeps_if_affordable(way, basket, money, i) }
     }
   }
 
-  if worth(basket) <= money { return [] }
+  if worth(basket) <= money and basket.all(pile => pile.value > 0 or pile.count == 0) { return [] }
 
   var found = List<List<Pile>>()
   for favorite in 0..basket.size {
@@ -70,13 +81,20 @@ fn keep_what_fits(edit way: List<Pile>, edit spare: Int, from: Int, to: Int) {
   for at in from..to {
     invariant is_part_of(way, old way) and 0 <= spare <= old spare
     invariant sum_of(way) - spare == sum_of(old way) - old spare
-    invariant every i in from..at { way[i].count == 0 or way[i].value > spare }
-    invariant if at > from and (old way)[from].count > 0 and way[from].value <= old spare {
+    invariant every i in from..at {
+      way[i].value == 0 or way[i].count == 0 or way[i].value > spare
+    }
+
+    invariant every i in 0..way.size {
+      if way[i].value == 0 { way[i].count == (old way)[i].count }
+    }
+
+    invariant if at > from and (old way)[from].count > 0 and 0 < way[from].value <= old spare {
       way[from].count < (old way)[from].count
     }
 
     Pile { value, count } = way[at]
-    kept = if value == 0 { count } else { min(count, spare / value) }
+    kept = if value == 0 { 0 } else { min(count, spare / value) }
     way[at].count -= kept
     spare -= kept * value
   }

@@ -25,6 +25,12 @@ test "with no money, everything goes back" {
   expect offered([(30, 2), (0, 0), (20, 1)], 0) == [[2, 0, 1]]
 }
 
+test "what's sold out goes back alone if the rest is within her money, and in every way if not" {
+  expect offered([(60, 1), (0, 2), (40, 1)], 100) == [[0, 2, 0]]
+  expect offered([(60, 1), (0, 2), (40, 1)], 99) == [[0, 2, 1], [1, 2, 0]]
+  expect offered([(0, 1)], 0) == [[1]]
+}
+
 type Price = Int where 1 <= it <= 200
 type Few = Int where 0 <= it <= 4
 
@@ -41,4 +47,27 @@ test "whenever one kind of thing is enough, it's offered alone, and no way is of
     is_enough = pile.count > 0 and worth(basket) - pile.value * pile.count <= money
     expect is_enough == found.any(way => way[i].count == count_all(way))
   }
+}
+
+test "what's sold out joins the ways that there would be without it, and changes nothing else" (
+  things: [(Price, Few, Bool); 5],
+  over_by: Price,
+) {
+  rest = things.map(((price, count, is_gone)) => Pile {
+    value: price,
+    count: if is_gone { 0 } else { count },
+  })
+
+  gone = things.map(((_, count, is_gone)) => if is_gone { Int(count) } else { 0 })
+  money = max(0, worth(rest) - over_by + 1)
+  var usual = offered(rest.map(pile => (pile.value, pile.count)), money)
+  if usual.is_empty() and gone.sum() > 0 { usual.push(List.filled(5, 0)) }
+
+  basket = things.map(
+    ((price, count, is_gone)) => (
+      if is_gone { piles.Value(0) } else { piles.Value(price) },
+      piles.Count(count),
+    )
+  )
+  expect offered(basket, money) == usual.map(way => List.filled_by(5, i => way[i] + gone[i]))
 }

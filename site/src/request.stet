@@ -4,6 +4,7 @@ import ./her_words
 import ./paying { Payment }
 import ./picture { Picture }
 import ./piles { worth }
+import ./shelf { Thing }
 import ./trip
 
 fn sums(payment: Payment) -> List<Text> {
@@ -24,7 +25,7 @@ fn sums(payment: Payment) -> List<Text> {
 }
 
 fn spoken(payment: Payment) -> Text {
-  things = trip.things.map(((item, count)) => "{count} {item.name}").join(", ")
+  things = trip.things.map(thing => "{thing.count} {thing.item.name}").join(", ")
   "I would like to buy {things}, please. {sums(payment).join(" ")} Thank you."
 }
 
@@ -33,7 +34,7 @@ pub view Request(payment: Payment) {
     if not her_words.greeting.is_blank() { <p class="greeting">{her_words.greeting}</p> }
     <p class="ask">"I would like to buy these, please."</p>
     <ul>
-      for i, (item, count) in trip.things key i {
+      for i, Thing { item, count, .. } in trip.things key i {
         <li>
           <Picture symbol={item.symbol} tint={item.tint}/>
           <b>"{count} × {item.name}"</b>

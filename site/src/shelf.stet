@@ -11,11 +11,11 @@ pub type Position = Int where 0 <= it < place_count
 pub type Chosen = Int where 0 <= it <= max_chosen
 
 // How the store differs from her shelf, until she empties her basket.
-pub data Today { price: Price? = none }
+pub data Today { price: Price? = none, is_sold_out: Bool = false }
 pub Today is Json
 
 // What the cashier says of one thing.
-pub data Correction { price: Price }
+pub data Correction { price: Price, is_sold_out: Bool }
 
 pub data Place { item: Item? = none, chosen: Chosen = 0, today: Today = Today {} }
   where if item is some(usual) {
@@ -40,10 +40,11 @@ pub fn Place.item_today(self) -> Item? {
 }
 
 // What the cashier would say of it if nothing more were different.
-pub fn Place.as_it_stands(self) -> Correction? { Correction { price: (try @item_today()).price } }
+pub fn Place.as_it_stands(self) -> Correction? { Correction { price: (try @item_today()).price, is_sold_out: @today.is_sold_out } }
 
 fn Place.pile(self) -> Pile {
-  Pile { value: if @item_today() is some(item) { item.price } else { 0 }, count: @chosen }
+  value = if @item_today() is some(item) and not @today.is_sold_out { item.price } else { 0 }
+  Pile { value, count: @chosen }
 }
 
 pub type Shelf { pub readonly places: List<Place> }
@@ -53,11 +54,12 @@ pub Shelf is Json
 
 pub fn Shelf.new() -> Shelf { Shelf { places: List.filled(place_count, Place {}) } }
 
+// It's at today's prices, and what's sold out is worth nothing.
 pub fn Shelf.basket(self) -> List<Pile> {
   claim result.size == @places.size
   claim every at, place in @places {
     result[at].count == place.chosen
-      and if place.item is some(item) { result[at].value == (place.today.price else item.price) }
+      and if place.item is some(item) { result[at].value == if place.today.is_sold_out { 0 } else { place.today.price else item.price } }
   }
 
   @places.map(place => place.pile())
@@ -69,56 +71,76 @@ pub fn Shelf.total(self) -> Int {
   worth(@basket())
 }
 
+// Whether something that's sold out is still in her basket.
+pub fn Shelf.has_sold_out(self) -> Bool {
+  claim result == any place in @places { place.chosen > 0 and place.today.is_sold_out }
+
+  @places.any(place => place.chosen > 0 and place.today.is_sold_out)
+}
+
+// Some of one thing, at today's price.
+pub data Thing { item: Item, count: Int, is_sold_out: Bool }
+
+spec fn Thing.cost(self) -> Int { if @is_sold_out { 0 } else { @item.price * @count } }
+
 // What's shown for one place: its own thing with the part's count, or nothing if that count is 0.
-spec fn Shelf.thing_at(self, part: [Pile], at: Int) -> [(Item, Int)] {
+spec fn Shelf.thing_at(self, part: [Pile], at: Int) -> [Thing] {
   if @places.get(at) is some(place)
       and place.item_today() is some(item)
       and part.get(at) is some(pile)
       and pile.count > 0 {
-    [(item, pile.count)]
+    [Thing { item, count: pile.count, is_sold_out: place.today.is_sold_out }]
   } else {
     []
   }
 }
 
 // The things in the basket, or in a part of it, and how many there are of each.
-pub fn Shelf.things_in(self, part: [Pile]) -> List<(Item, Int)> {
+pub fn Shelf.things_in(self, part: [Pile]) -> List<Thing> {
   claim result == range_list(0, part.size).flat_map(at => @thing_at(part, at))
 
   // A card or a request hides nothing and adds nothing: it has as many things, and they cost as
   // much.
   claim if is_part_of(part, @basket()) {
-    result.sum(((_, count)) => count) == part.sum(pile => pile.count)
-      and result.sum(((item, count)) => item.price * count) == sum_of(part)
+    result.sum(thing => thing.count) == part.sum(pile => pile.count)
+      and result.sum(thing => thing.cost()) == sum_of(part)
   }
 
-  var things = List<(Item, Int)>()
+  var things = List<Thing>()
   for at, pile in part {
-    if pile.count > 0 and @places[at].item_today() is some(item) { things.push((item, pile.count)) }
+    if pile.count > 0 and @places[at].item_today() is some(item) {
+      things.push(Thing { item, count: pile.count, is_sold_out: @places[at].today.is_sold_out })
+    }
   }
 
   things
 }
 
 // What she asks the cashier for: all that she has chosen, and nothing else.
-pub fn Shelf.chosen_things(self) -> List<(Item, Int)> {
+pub fn Shelf.chosen_things(self) -> List<Thing> {
   claim every place in @places {
     if place.chosen > 0 {
-      place.item_today() is some(item) and result.has((item, place.chosen))
+      place.item_today() is some(item)
+        and result.has(Thing { item, count: place.chosen, is_sold_out: place.today.is_sold_out })
     }
   }
 
-  claim every (item, count) in result {
-    count > 0 and any place in @places { place.item_today() == item and place.chosen == count }
+  claim every thing in result {
+    thing.count > 0 and any place in @places {
+      place.item_today() == thing.item
+        and place.chosen == thing.count
+        and place.today.is_sold_out == thing.is_sold_out
+    }
   }
 
-  claim result.sum(((item, count)) => item.price * count) == @total()
+  claim result.sum(thing => thing.cost()) == @total()
 
   @things_in(@basket())
 }
 
 pub fn Shelf.add_one(edit self, at: Position) {
-  if @places[at].item is not none and @places[at].chosen < max_chosen { @places[at].chosen += 1 }
+  if @places[at].item is none or @places[at].today.is_sold_out { return }
+  if @places[at].chosen < max_chosen { @places[at].chosen += 1 }
 }
 
 pub fn Shelf.remove_one(edit self, at: Position) {
@@ -153,7 +175,7 @@ pub fn Shelf.empty_basket(edit self) {
 pub fn Shelf.correct(edit self, corrections: Map<Int, Correction>) {
   for at, edit place in @places {
     if corrections.get(at) is some(said) and place.item is some(usual) {
-      place.today = Today { price: if said.price == usual.price { none } else { said.price } }
+      place.today = Today { price: if said.price == usual.price { none } else { said.price }, is_sold_out: said.is_sold_out }
     }
   }
 }

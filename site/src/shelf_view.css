@@ -32,6 +32,7 @@
 .tile.chosen { border-color: var(--primary) }
 .tile.marked { background: var(--pale-blue) }
 .marked .price { color: var(--blue); font-weight: 700 }
+.sold-out :is(.name, .price) { text-decoration: line-through }
 .name { overflow: hidden; font-weight: 700; text-overflow: ellipsis; white-space: nowrap }
 
 .count {

@@ -38,10 +38,11 @@ pub view Tile(item: Item, chosen: Int, today: Today = Today {}, ...button) {
     type="button"
     class="plain place tile"
     class.chosen={chosen > 0}
+    class.sold-out={today.is_sold_out}
     class.marked={today.price is not none}
     ...
   >
-    <Picture symbol={item.symbol} tint={item.tint}/>
+    <Picture symbol={item.symbol} tint={item.tint} is_crossed_out={today.is_sold_out}/>
     <span class="name">{item.name}</span>
     <span class="price">{trip.currency.write(item.price)}</span>
     <PriceMark today={today}/>

@@ -38,6 +38,9 @@ pub type Shop { pub readonly shelf: Shelf, pub readonly purse: Purse, pub readon
     before.is_practice == @purse.is_practice
   }
 
+  // She's never at the counter, or done, with something that's sold out.
+  claim @stage is :choosing or not @shelf.has_sold_out()
+
 pub Shop is Json
 
 pub fn Shop.new(take shelf: Shelf, take purse: Purse) -> Shop {
@@ -48,12 +51,23 @@ spec fn Shop.chosen(self, at: Int) -> Int { @shelf.places[at].chosen }
 
 pub fn Shop.ways_to_put_back(self) -> List<List<Pile>> {
   claim every way in result { is_just_enough(way, @shelf.basket(), @purse.money()) }
-  claim result.is_empty() == (@shelf.total() <= @purse.money())
+  claim result.is_empty() == (@shelf.total() <= @purse.money() and not @shelf.has_sold_out())
   claim every way in result { result.count(other => other == way) == 1 }
-  claim if @shelf.total() > @purse.money() {
+  claim if @shelf.total() > @purse.money() or @shelf.has_sold_out() {
     every at in 0..place_count {
       any way in result {
         keeps_if_affordable(way, @shelf.basket(), @purse.money(), at)
+      }
+    }
+  }
+
+  // Every card has all that's sold out. If the rest is within her money, that's the only card.
+  claim every way in result {
+    every at, place in @shelf.places {
+      if place.today.is_sold_out {
+        way[at].count == place.chosen
+      } else if @shelf.total() <= @purse.money() {
+        way[at].count == 0
       }
     }
   }
@@ -62,21 +76,27 @@ pub fn Shop.ways_to_put_back(self) -> List<List<Pile>> {
 }
 
 pub fn Shop.payment(self) -> Payment? {
-  claim (result is not none) == (0 < @shelf.total() <= @purse.money())
+  claim (result is not none) == (0 < @shelf.total() <= @purse.money() and not @shelf.has_sold_out())
   claim if result is some(payment) {
     is_part_of(payment.coins, @purse.coins)
       and payment.change >= 0
       and worth(payment.coins) == @shelf.total() + payment.change
   }
 
-  if @shelf.total() == 0 { none } else { paying.pay(@purse.coins, @shelf.total()) }
+  if @shelf.total() == 0 or @shelf.has_sold_out() { return none }
+  paying.pay(@purse.coins, @shelf.total())
 }
 
 // How many of the thing at `at` a tap should leave in her basket.
 spec fn Shop.chosen_after(self, tap: Tap, at: Int) -> Int {
   match (@stage, tap) {
-    (:choosing, :add(position)) if at == position and @shelf.places[at].item is not none =>
-      min(@chosen(at) + 1, max_chosen)
+    (:choosing, :add(position))
+      if at == position
+        and @shelf.places[at].item is not none => if @shelf.places[at].today.is_sold_out {
+          @chosen(at)
+        } else {
+          min(@chosen(at) + 1, max_chosen)
+        }
     (:choosing, :take_out(position)) if at == position => max(@chosen(at) - 1, 0)
     (:choosing, :put_back(way)) if @ways_to_put_back().has(way) => @chosen(at) - way[at].count
     (:paid(_), :empty_basket) => 0
@@ -84,9 +104,14 @@ spec fn Shop.chosen_after(self, tap: Tap, at: Int) -> Int {
   }
 }
 
-// She's at the counter only if there's something to pay for, and this purse is enough.
+// She's at the counter only if there's something to pay for, none of it is sold out, and this purse
+// is enough.
 spec fn Shop.stage_with(self, purse: Purse) -> Stage {
-  if 0 < sum_of(@shelf.basket()) <= sum_of(purse.coins) { :paying } else { :choosing }
+  if 0 < sum_of(@shelf.basket()) <= sum_of(purse.coins) and not @shelf.has_sold_out() {
+    :paying
+  } else {
+    :choosing
+  }
 }
 
 // Where a tap should take her. Only "I paid" writes a receipt, and no tap alters one.
@@ -131,16 +156,17 @@ pub fn Shop.tap(edit self, tap: Tap) {
   // And what she asks for does happen.
   claim every at in 0..place_count { @chosen(at) == (old self).chosen_after(tap, at) }
 
-  // She never gives something up, only to find that it's still too much.
+  // She never gives something up, only to find that it's still too much, or still sold out.
   claim if tap is :put_back(_) {
-    identical(self, old self) or sum_of(@shelf.basket()) <= sum_of(@purse.coins)
+    identical(self, old self)
+      or (sum_of(@shelf.basket()) <= sum_of(@purse.coins) and not @shelf.has_sold_out())
   }
 
   // And every way that she's offered does work.
   claim if tap is :put_back(way)
       and old @stage is :choosing
       and (old self).ways_to_put_back().has(way) {
-    sum_of(@shelf.basket()) <= sum_of(@purse.coins)
+    sum_of(@shelf.basket()) <= sum_of(@purse.coins) and not @shelf.has_sold_out()
   }
 
   // "I paid" takes out just the coins that she was shown, "Not paid yet" brings back the purse that
@@ -160,7 +186,7 @@ pub fn Shop.tap(edit self, tap: Tap) {
   // She never pays twice for one basket. If it stops being paid for, either she has emptied it or
   // she has the purse back that she paid from.
   claim if old @stage is :paid(receipt) and @stage is not :paid(_) {
-    sum_of(@shelf.basket()) == 0 or receipt.purse_before == @purse
+    @shelf.places.all(place => place.chosen == 0) or receipt.purse_before == @purse
   }
 
   // No tap turns practice money into real money, or the other way round.
@@ -226,6 +252,7 @@ pub fn Shop.correct(edit self, corrections: Map<Int, Correction>) {
         and corrections.get(at) is some(said)
         and place.item is some(usual) {
       (@shelf.places[at].today.price else usual.price) == said.price
+        and @shelf.places[at].today.is_sold_out == said.is_sold_out
     } else {
       @shelf.places[at] == place
     }

@@ -1,4 +1,4 @@
-import ./helpers { counted_sample, priced }
+import ./helpers { counted_sample, priced, sold_out }
 import ./sample
 
 const apple = 0
@@ -103,4 +103,10 @@ test "a different price takes her back to choosing, and the same price leaves he
 test "it's too late for a different price once she has paid" {
   paid = after([:add(apple), :go_to_pay, :hand_over])
   expect priced(paid, apple, 61) == paid
+}
+
+test "she can't stay at the counter, or go back to it, with something that's sold out" {
+  var shop = sold_out(after([:add(apple), :add(comic), :go_to_pay]), comic)
+  for tap in [Tap.go_to_pay, :hand_over] { shop.tap(tap) }
+  expect shop.stage is :choosing and shop.payment() is none and shop.purse.money() == 400
 }

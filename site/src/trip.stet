@@ -19,6 +19,7 @@ pub live places = @now.shelf.places
 pub live currency = @now.purse.currency
 pub live is_practice = @now.purse.is_practice
 pub live things = @now.shelf.chosen_things()
+pub live has_sold_out = @now.shelf.has_sold_out()
 pub live total = @now.shelf.total()
 pub live money = @now.purse.money()
 
