@@ -12,9 +12,12 @@
 }
 
 header { position: relative; display: flex; align-items: center; justify-content: space-between; gap: 0.5rem }
-header button { min-width: 6.6rem }
 h1 { margin: 0; font-size: 1.15rem }
 main { display: grid; grid-template-columns: minmax(0, 1fr); outline: none }
+
+/* Its columns are fixed, so "Help" stays put whatever the other button says. */
+.corner { display: grid; flex: none; grid-template-columns: 6rem 7.5rem; align-items: center; gap: var(--gutter) }
+.set-up { grid-column: 2 }
 
 .steps { display: flex; margin: 0; padding: 0; font-size: clamp(0.8rem, 2.4vmin, 1.15rem) }
 
@@ -49,6 +52,11 @@ main { display: grid; grid-template-columns: minmax(0, 1fr); outline: none }
   white-space: nowrap;
 }
 
+@media (width < 56rem) {
+  .corner { grid-template-columns: 2.9rem 3.6rem; gap: 0.3rem }
+  .set-up { height: 2.25rem; min-height: 0; padding: 0; border-radius: 0.8rem; font-size: 0.8rem; line-height: 1.1; white-space: normal }
+}
+
 @media (width > 47rem) {
   .practice { position: absolute }
   header:has(.practice) h1 { opacity: 0 }
@@ -65,6 +73,7 @@ main { display: grid; grid-template-columns: minmax(0, 1fr); outline: none }
   .steps li { padding-block: 0.1em }
 }
 
-@media (max-width: 22rem) {
+@media (max-width: 24rem) {
+  header { gap: 0.2rem }
   .steps li { padding-inline: 0.25em }
 }

@@ -2,6 +2,7 @@ import icons { Icon }
 import site
 import widgets/dialog
 import ./choose_screen { ChooseScreen }
+import ./help { Help }
 import ./her_words
 import ./pay_screen { DoneScreen, PayScreen }
 import ./setup_screen { Gate, SetupScreen }
@@ -57,9 +58,12 @@ view Page() {
       } else {
         <Steps/>
         if trip.is_practice { <p class="practice">"Practice money"</p> }
-        <button class="small" on.click={@side = :at_gate}>
-          if trip.now.purse.uncounted_change > 0 { "Add change" } else { "Set up" }
-        </button>
+        <div class="corner">
+          if trip.now.stage is not :paid(_) { <Help/> }
+          <button class="small set-up" on.click={@side = :at_gate}>
+            if trip.now.purse.uncounted_change > 0 { "Add change" } else { "Set up" }
+          </button>
+        </div>
       }
     </header>
     <main tabindex="-1">

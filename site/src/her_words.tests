@@ -11,7 +11,7 @@ with test_tabs, Voice = FakeVoice {}
 
 test "the page is silent unless a grown-up turns its voice on" {
   tab = shopping_for(["Apple"])
-  move_on(tab, "Go and pay")
+  for label in ["Go and pay", "Help"] { move_on(tab, label) }
   expect Voice.say.calls.is_empty() and not tab.is_visible("Say it for me")
 }
 
@@ -80,4 +80,12 @@ test "her request is written and spoken at today's price" {
     "I would like to buy 2 Milk, please. It comes to $1.98. I am giving you $2.00. "
       + "My change is $0.02. Thank you.",
   ]
+}
+
+test "with its voice on, it asks her question when she presses \"Help\"" {
+  tab = shopping_for([])
+  tab.store(:local, "picture-basket-words", `{"is_spoken":true}`)
+  tab.click("Help")
+  expect Voice.say.calls.map(call => call.args.words)
+    == ["I need help, please. Is a price different, or is something sold out?"]
 }

@@ -1,0 +1,46 @@
+// How she asks the cashier whether the store is different from her shelf.
+import icons { Icon }
+import widgets/dialog
+import ./fitted { Fitted }
+import ./her_words
+import ./trip
+
+const question = "I need help, please. Is a price different, or is something sold out?"
+
+type Step = closed | note
+
+pub view Help() {
+  var step = Step.closed
+
+  fn ask() {
+    if not trip.look_elsewhere() { return }
+    @step = :note
+    her_words.say_aloud(question)
+  }
+
+  fn close() {
+    @step = :closed
+    trip.settle()
+  }
+
+  <button class="plain help" on.click={ask()}>
+    <Icon name={icons.message_circle_question_mark}/>"Help"
+  </button>
+  match @step {
+    :closed => {}
+    :note => <Note on.close={close()}/>
+  }
+}
+
+// A tap outside doesn't close it, or a double tap on "Help" would.
+view Note(on.close) {
+  <dialog.AlertDialog class="note" aria-label="I need help" on.close={on.close()}>
+    <Fitted>
+      if not her_words.greeting.is_blank() { <p class="greeting">{her_words.greeting}</p> }
+      <p class="question">{question}</p>
+    </Fitted>
+    <footer>
+      <button class="big" on.click={on.close()}><Icon name={icons.arrow_left}/>"Back"</button>
+    </footer>
+  </dialog.AlertDialog>
+}

@@ -1,0 +1,74 @@
+import json
+import test_tabs { BrowserTab, css, wait }
+import ./helpers {
+  counted_sample, figures, is_inside, load, move_on, screens, shopping_for, window_of,
+}
+import ./sample
+import ./shop { Tap }
+
+with test_tabs
+
+test "her note has her greeting and her question, and \"Back\" leaves her where she was" {
+  tab = shopping_for(["Apple"])
+  tab.resize(360, 640)
+  for label in ["Go and pay", "Next", "Help"] { move_on(tab, label) }
+  expect tab.texts(css("dialog p")) == [
+    "Hello. I don't use speech, so please read this. I may need a little time.",
+    "I need help, please. Is a price different, or is something sold out?",
+  ]
+
+  move_on(tab, css("dialog button", text: "Back"))
+  expect tab.count(css("dialog")) == 0 and tab.is_visible("I show this")
+  move_on(tab, "I paid")
+  expect tab.is_visible("Empty my basket") and not tab.is_visible("Help")
+}
+
+test "a double tap doesn't close her note, or reach what it was covering" {
+  tab = shopping_for(["Apple"])
+  tab.point_at("Help", 20.0, 20.0)
+  for _ in 0..2 {
+    tab.pointer_down()
+    tab.pointer_up()
+  }
+
+  wait(1s)
+  for label in ["Back", "Take out Apple"] { tab.click(label) }
+  expect figures(tab)[0] == "$0.60"
+}
+
+fn expect_in_sight(tab: BrowserTab, parts: Str, width: Int, height: Int) {
+  boxes = tab.bounding_boxes(css(parts))
+  expect not boxes.is_empty()
+  for i, box in boxes {
+    expect is_inside(box, window_of(width, height))
+    expect not boxes[..i].any(other => other.overlaps(box))
+  }
+}
+
+test "on any screen, \"Help\" is in sight and in one place, and so is all of her note" {
+  set_time_limit(240s)
+  (width, height) = screens[each(0..screens.size)]
+  tab = shopping_for([])
+  tab.resize(width, height)
+  home = tab.bounding_box("Help")
+  expect min(home.width, home.height) >= 44.0
+
+  // On her second trip, the button beside it says "Add change".
+  trips = [Tap.add(4), :go_to_pay, :hand_over, :empty_basket, :add(0), :go_to_pay]
+  for start in [sample.shop(), counted_sample()] {
+    var shop = copy start
+    for tap in trips {
+      shop.tap(tap)
+      if shop.stage is :paid(_) { continue }
+      load(tab, shop)
+      expect tab.bounding_box("Help") == home and not tab.overflows_horizontally(css("html"))
+      expect_in_sight(tab, ".steps, .practice, header button, main", width, height)
+    }
+  }
+
+  longest = json.encode("Wait. ".repeat(33))
+  tab.store(:local, "picture-basket-words", `{"greeting":` + longest + "}")
+  move_on(tab, "Help")
+  expect_in_sight(tab, "dialog :is(p, button)", width, height)
+  expect not tab.bounding_boxes(css("dialog button")).any(button => button.overlaps(home))
+}
