@@ -1,6 +1,7 @@
 import icons { Icon }
 import site
 import widgets/dialog
+import ./cashier_form { CashierForm }
 import ./choose_screen { ChooseScreen }
 import ./help { Help }
 import ./her_words
@@ -29,9 +30,13 @@ claim never uses shop.Shop.tap except [HerScreen]
 claim never uses shop.Shop.stock except [SetupScreen]
 claim never uses shop.Shop.change_purse except [SetupScreen]
 
-// Nothing saves a trip by going round those three.
+// Only the cashier's form says what's different today.
+claim never uses shop.Shop.correct except [CashierForm]
+
+// Nothing saves a trip by going round those.
 claim never uses Storage.set except [
   trip.tap,
+  trip.correct,
   trip.stock,
   trip.change_purse,
   her_words.set_greeting,
@@ -71,7 +76,7 @@ view Page() {
     </main>
     if trip.is_unreadable { <LostSetup/> }
     if @side is :at_gate {
-      <Gate on.pass={@side = :setup} on.close={close_gate()}/>
+      <Gate purpose="Set up her shelf and her purse." on.pass={@side = :setup} on.close={close_gate()}/>
     }
   </div>
 }

@@ -1,6 +1,6 @@
 import test_tabs { BoundingBox, BrowserTab, css, open_tab, wait }
 import ./helpers {
-  counted_sample, figures, is_inside, load, move_on, open_setup, priced, saved_trip, screens,
+  counted_sample, figures, is_inside, load, marked, move_on, open_setup, priced, saved_trip, screens,
   shopping_for, sold_out, window_of,
 }
 import ./item { Item, Symbol, max_name_length }
@@ -76,7 +76,7 @@ test "today's price is on the shelf and in the bar, and its thing is marked" {
   expect tab.count(css(".price-mark")) == 0
   load(tab, priced(saved_trip(tab), 2, 140))
   expect figures(tab) == ["$2.00", "$2.00 left", "$4.00"] and width(tab, "#fill-2") == "35%"
-  expect tab.texts(css(".tile:has(.price-mark) :is(.name, .price)")) == ["Juice", "$1.40"]
+  expect marked(tab) == ["Juice", "$1.40"]
   expect tab.name_of(css(".basket button:has(.price-mark)")) == "Take out Juice"
   expect tab.attribute("Add Juice", "aria-description") == "$1.40, a different price today"
 }

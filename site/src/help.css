@@ -35,3 +35,7 @@ footer { display: flex; flex-wrap: wrap; justify-content: space-between; gap: va
 @media (width < 56rem) {
   .help { flex-direction: column; gap: 0; font-size: 0.85rem; line-height: 1 }
 }
+
+@media (max-width: 24rem) {
+  footer .big { flex-grow: 1 }
+}

@@ -1,13 +1,15 @@
 // How she asks the cashier whether the store is different from her shelf.
 import icons { Icon }
 import widgets/dialog
+import ./cashier_form { CashierForm }
 import ./fitted { Fitted }
 import ./her_words
+import ./setup_screen { Gate }
 import ./trip
 
 const question = "I need help, please. Is a price different, or is something sold out?"
 
-type Step = closed | note
+type Step = closed | note | gate | form
 
 pub view Help() {
   var step = Step.closed
@@ -28,12 +30,18 @@ pub view Help() {
   </button>
   match @step {
     :closed => {}
-    :note => <Note on.close={close()}/>
+    :note => <Note on.different={@step = :gate} on.close={close()}/>
+    :gate => <Gate
+      purpose="Change a price, or say what's sold out."
+      on.pass={@step = :form}
+      on.close={close()}
+    />
+    :form => <CashierForm on.close={close()}/>
   }
 }
 
 // A tap outside doesn't close it, or a double tap on "Help" would.
-view Note(on.close) {
+view Note(on.different, on.close) {
   <dialog.AlertDialog class="note" aria-label="I need help" on.close={on.close()}>
     <Fitted>
       if not her_words.greeting.is_blank() { <p class="greeting">{her_words.greeting}</p> }
@@ -41,6 +49,9 @@ view Note(on.close) {
     </Fitted>
     <footer>
       <button class="big" on.click={on.close()}><Icon name={icons.arrow_left}/>"Back"</button>
+      <button class="primary big" on.click={on.different()}>
+        <Icon name={icons.tag}/>"Something is different"
+      </button>
     </footer>
   </dialog.AlertDialog>
 }

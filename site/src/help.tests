@@ -1,9 +1,11 @@
 import json
 import test_tabs { BrowserTab, css, wait }
 import ./helpers {
-  counted_sample, figures, is_inside, load, move_on, screens, shopping_for, window_of,
+  counted_sample, figures, is_inside, load, move_on, open_form, saved_trip, screens, shopping_for,
+  window_of,
 }
 import ./sample
+import ./shelf { place_count }
 import ./shop { Tap }
 
 with test_tabs
@@ -71,4 +73,30 @@ test "on any screen, \"Help\" is in sight and in one place, and so is all of her
   move_on(tab, "Help")
   expect_in_sight(tab, "dialog :is(p, button)", width, height)
   expect not tab.bounding_boxes(css("dialog button")).any(button => button.overlaps(home))
+}
+
+test "on any screen, the form's buttons are in sight, and each of twelve things can be reached" {
+  set_time_limit(240s)
+  (width, height) = screens[each(0..screens.size)]
+  tab = shopping_for([])
+  tab.resize(width, height)
+  var full = sample.shop()
+  for at in 0..place_count { full.tap(:add(at)) }
+  load(tab, full)
+  open_form(tab)
+  expect_in_sight(tab, "dialog :is(h2, ul, button)", width, height)
+  expect not tab.overflows_horizontally(css("dialog ul"))
+
+  tab.type("Price of one Ball", "")
+  tab.click("Show her")
+  expect_in_sight(tab, "dialog :is(ul, .alert, button)", width, height)
+  expect is_inside(tab.bounding_box("Price of one Ball"), tab.bounding_box(css("dialog ul")))
+  tab.type("Price of one Ball", "1.55")
+  for name in tab.texts(css("dialog li b")) { tab.click("Sold out: {name}") }
+  wait(1s)
+
+  // Whatever the second tap of two lands on, it's ignored.
+  for label in ["Show her", "Take out Apple", css(".way")] { tab.click(label) }
+  things = saved_trip(tab).shelf.chosen_things()
+  expect things.count(thing => thing.is_sold_out) == 12 and things[11].item.price == 155
 }

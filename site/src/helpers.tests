@@ -49,8 +49,8 @@ pub fn priced(take trip: Shop, at: Int, price: Price) -> Shop {
 
 // That trip, once the cashier has said that the thing at `at` is sold out.
 pub fn sold_out(take trip: Shop, at: Int) -> Shop {
-  said = trip.shelf.places[at].as_it_stands() else panic("nothing is at {at}")
-  trip.correct(Map.of([at], it => (it, Correction { ..said, is_sold_out: true })))
+  thing = trip.shelf.places[at].item_today() else panic("nothing is at {at}")
+  trip.correct(Map.of([at], it => (it, Correction { price: thing.price, is_sold_out: true })))
   trip
 }
 
@@ -78,6 +78,35 @@ pub fn open_setup(tab: BrowserTab, button: Str = "Set up") {
   tab.click(button)
   tab.type("What is 6 × 7?", "42")
   tab.click("Open")
+}
+
+pub fn open_form(tab: BrowserTab) {
+  for label in ["Help", "Something is different"] { tab.click(label) }
+  tab.type("What is 6 × 7?", "42")
+  tab.click("Open")
+}
+
+// The cashier enters one price, and shows her.
+pub fn enter_price(tab: BrowserTab, name: Str, price: Str) {
+  open_form(tab)
+  tab.type("Price of one {name}", price)
+  move_on(tab, "Show her")
+}
+
+// The cashier flips one thing's "Sold out" switch, and shows her.
+pub fn switch_sold_out(tab: BrowserTab, name: Str) {
+  open_form(tab)
+  tab.click("Sold out: {name}")
+  move_on(tab, "Show her")
+}
+
+// The name and the price of each thing that's marked on her shelf.
+pub fn marked(tab: BrowserTab) -> List<Text> {
+  tab.texts(css(".tile:has(.price-mark) :is(.name, .price)"))
+}
+
+pub fn card_labels(tab: BrowserTab) -> List<Text> {
+  List.filled_by(tab.count(css(".way")), i => tab.name_of(css(".way:nth-child({i + 1})")))
 }
 
 // Every coin of hers is drawn, or else every kind with its count, and nothing is cut off or

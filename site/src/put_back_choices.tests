@@ -1,6 +1,6 @@
 import test_tabs { BoundingBox, BrowserTab, css }
 import ./helpers {
-  counted_sample, figures, is_inside, load, move_on, saved_trip, screens, shopping_for, sold_out,
+  card_labels, counted_sample, figures, is_inside, load, move_on, saved_trip, screens, shopping_for, sold_out,
   window_of,
 }
 import ./shop { Shop }
@@ -110,10 +110,6 @@ fn two_of_each(kinds: Int) -> Shop {
   }
 
   full
-}
-
-fn card_labels(tab: BrowserTab) -> List<Text> {
-  List.filled_by(tab.count(css(".way")), i => tab.name_of(css(".way:nth-child({i + 1})")))
 }
 
 fn label_for(full: Shop, way: [Pile]) -> Text {

@@ -70,14 +70,14 @@ view WordsEditor() {
   </label>
 }
 
-// This keeps a stray tap out of the setup. It isn't meant to be a lock.
-pub view Gate(on.pass, on.close) {
+// This keeps a stray tap out of the setup and the cashier's form. It isn't meant to be a lock.
+pub view Gate(purpose: Str, on.pass, on.close) {
   var answer = ""
 
   <dialog.Dialog aria-labelledby="gate-title" on.close={on.close()}>
     <form on.submit={on.pass()}>
       <h2 id="gate-title">"For grown-ups"</h2>
-      <p>"Set up her shelf and her purse. This question keeps stray taps out."</p>
+      <p>"{purpose} This question keeps stray taps out."</p>
       <label>
         "What is 6 × 7?" <input inputmode="numeric" autocomplete="off" value={edit @answer}/>
       </label>

@@ -39,9 +39,6 @@ pub fn Place.item_today(self) -> Item? {
   if @today.price is some(price) { Item { ..usual, price } } else { usual }
 }
 
-// What the cashier would say of it if nothing more were different.
-pub fn Place.as_it_stands(self) -> Correction? { Correction { price: (try @item_today()).price, is_sold_out: @today.is_sold_out } }
-
 fn Place.pile(self) -> Pile {
   value = if @item_today() is some(item) and not @today.is_sold_out { item.price } else { 0 }
   Pile { value, count: @chosen }

@@ -2,7 +2,7 @@
 import storage
 import ./item { Item }
 import ./sample
-import ./shelf { Position, Refusal }
+import ./shelf { Correction, Position, Refusal }
 import ./shop { PurseChange, Shop, Tap }
 
 const settling_time = 600ms
@@ -70,6 +70,17 @@ pub action settle() {
   restart if running
 
   await sleep(settling_time)
+}
+
+// Returns false, having changed nothing, if the form was drawn from a shelf that's out of date.
+pub fn correct(corrections: Map<Int, Correction>) -> Bool {
+  settle()
+  shown = copy @now.shelf
+  var next = newest()
+  if next.shelf != shown { return false }
+  next.correct(corrections)
+  @saved.set(next)
+  true
 }
 
 pub fn stock(at: Position, item: Item?) -> Refusal? {
