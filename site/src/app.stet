@@ -28,6 +28,7 @@ const config = site.Config {
 // Only her screens tap, and only the setup changes the shelf or counts her purse.
 claim never uses shop.Shop.tap except [HerScreen]
 claim never uses shop.Shop.stock except [SetupScreen]
+claim never uses shop.Shop.change_prices except [SetupScreen]
 claim never uses shop.Shop.change_purse except [SetupScreen]
 
 // Only the cashier's form says what's different today.
@@ -38,6 +39,7 @@ claim never uses Storage.set except [
   trip.tap,
   trip.correct,
   trip.stock,
+  trip.change_prices,
   trip.change_purse,
   her_words.set_greeting,
   her_words.set_spoken,
@@ -66,7 +68,7 @@ view Page() {
         <div class="corner">
           if trip.now.stage is not :paid(_) { <Help/> }
           <button class="small set-up" on.click={@side = :at_gate}>
-            if trip.now.purse.uncounted_change > 0 { "Add change" } else { "Set up" }
+            if trip.now.purse.uncounted_change > 0 { "Add change" } else if trip.has_prices_to_check { "Check prices" } else { "Set up" }
           </button>
         </div>
       }

@@ -1,8 +1,8 @@
 import json
 import test_tabs { BrowserTab, css, wait }
 import ./helpers {
-  counted_sample, figures, is_inside, load, move_on, open_form, saved_trip, screens, shopping_for,
-  window_of,
+  counted_sample, figures, finished, is_inside, load, move_on, open_form, priced, saved_trip,
+  screens, shopping_for, window_of,
 }
 import ./sample
 import ./shelf { place_count }
@@ -67,6 +67,11 @@ test "on any screen, \"Help\" is in sight and in one place, and so is all of her
       expect_in_sight(tab, ".steps, .practice, header button, main", width, height)
     }
   }
+
+  var asking = priced(sample.shop(), 2, 140)
+  asking.tap(:add(0))
+  load(tab, finished(asking))
+  expect tab.bounding_box("Help") == home and not tab.overflows_horizontally("Check prices")
 
   longest = json.encode("Wait. ".repeat(33))
   tab.store(:local, "picture-basket-words", `{"greeting":` + longest + "}")

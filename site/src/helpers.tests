@@ -4,7 +4,7 @@ import ./item { Price }
 import ./purse { Purse }
 import ./sample
 import ./shelf { Correction }
-import ./shop { Shop }
+import ./shop { Shop, Tap }
 
 // A laptop, a tablet held both ways, a narrow window, and two phones held both ways. The last two
 // are what's left of a small phone inside a browser's bars.
@@ -51,6 +51,12 @@ pub fn priced(take trip: Shop, at: Int, price: Price) -> Shop {
 pub fn sold_out(take trip: Shop, at: Int) -> Shop {
   thing = trip.shelf.places[at].item_today() else panic("nothing is at {at}")
   trip.correct(Map.of([at], it => (it, Correction { price: thing.price, is_sold_out: true })))
+  trip
+}
+
+// That trip, once she has paid and emptied her basket.
+pub fn finished(take trip: Shop) -> Shop {
+  for tap in [Tap.go_to_pay, :hand_over, :empty_basket] { trip.tap(tap) }
   trip
 }
 

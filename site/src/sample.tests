@@ -98,6 +98,16 @@ test "a purse that was saved before there was practice money is real" {
   expect tab.is_visible("I am giving you $1.00.") and not tab.is_visible("Practice money")
 }
 
+test "an older save opens with nothing changed today, and no price to check" {
+  tab = open_tab("/")
+  tab.store(:unsent, "picture-basket", older_save())
+  tab.reload()
+  for label in ["Not paid yet", "Back"] { move_on(tab, label) }
+  expect figures(tab)[0] == "$0.99" and tab.count(css(".price-mark, .cross")) == 0
+  open_setup(tab)
+  expect tab.count(css(".today, .price-check")) == 0
+}
+
 // Any money that's on her screen says that it's for practice, and the cashier isn't promised any.
 fn expect_only_practice(tab: BrowserTab) {
   expect tab.is_visible("Practice money")

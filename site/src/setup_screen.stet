@@ -3,6 +3,7 @@ import icons { Icon }
 import widgets/dialog
 import ./her_words
 import ./item_editor { ItemEditor }
+import ./price_checks { PriceChecks }
 import ./purse_editor { PurseEditor }
 import ./shelf { Position }
 import ./shelf_view { Shelves, Tile }
@@ -13,6 +14,7 @@ pub view SetupScreen() {
     <section>
       <h2>"Her shelf"</h2>
       <p>"Tap a place to change it. Give the price that the cashier will ask, with any tax."</p>
+      <PriceChecks/>
       <ShelfEditor/>
     </section>
     <section>

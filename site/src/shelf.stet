@@ -17,11 +17,12 @@ pub Today is Json
 // What the cashier says of one thing.
 pub data Correction { price: Price, is_sold_out: Bool }
 
-pub data Place { item: Item? = none, chosen: Chosen = 0, today: Today = Today {} }
+// `price_to_check` is what it cost on an earlier trip, until a grown-up keeps or forgets that.
+pub data Place { item: Item? = none, chosen: Chosen = 0, today: Today = Today {}, price_to_check: Price? = none }
   where if item is some(usual) {
-    today.price != usual.price
+    today.price != usual.price and price_to_check != usual.price
   } else {
-    chosen == 0 and today == Today {}
+    chosen == 0 and today == Today {} and price_to_check is none
   }
 
 pub Place is Json
@@ -165,8 +166,25 @@ pub fn Shelf.put_back(edit self, way: [Pile]) {
 }
 
 pub fn Shelf.empty_basket(edit self) {
-  for edit place in @places { place = Place { ..place, chosen: 0, today: Today {} } }
+  for edit place in @places {
+    if place.today.price is some(price) { place.price_to_check = price }
+    place.today = Today {}
+    place.chosen = 0
+  }
 }
+
+pub fn Shelf.back_to_usual(edit self) {
+  for edit place in @places { place.today = Today {} }
+}
+
+// It's a price change like any other, which is never refused.
+pub fn Shelf.keep_price(edit self, at: Position) {
+  price = @places[at].price_to_check else return
+  usual = @places[at].item else return
+  _ = @stock(at, Item { ..usual, price })
+}
+
+pub fn Shelf.forget_price(edit self, at: Position) { @places[at].price_to_check = none }
 
 // The corrections are keyed by position.
 pub fn Shelf.correct(edit self, corrections: Map<Int, Correction>) {
@@ -194,7 +212,7 @@ pub fn Shelf.stock(edit self, at: Position, item: Item?) -> Refusal? {
   }
 
   if item is some(new) and @new_twin(at, new) is some(twin) { return Refusal.twin(twin) }
-  @places[at] = Place { ..@places[at], item, today: Today {} }
+  @places[at] = Place { ..@places[at], item, today: Today {}, price_to_check: none }
   none
 }
 

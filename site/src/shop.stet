@@ -32,6 +32,8 @@ pub type PurseChange =
   | forget_change
   | end_practice
 
+pub type PriceChange = keep(Position) | forget(Position) | back_to_usual
+
 pub type Shop { pub readonly shelf: Shelf, pub readonly purse: Purse, pub readonly stage: Stage }
   // "Not paid yet" can't swap her real purse for a practice one, or the other way round.
   claim if @stage is :paid(receipt) and receipt.purse_before is some(before) {
@@ -135,6 +137,17 @@ pub fn Shop.tap(edit self, tap: Tap) {
   spec is_ending = old @stage is :paid(_) and tap is :empty_basket
   claim every at, place in (old @shelf).places {
     @shelf.places[at].today == if is_ending { Today {} } else { place.today }
+  }
+
+  // Each price that was different then becomes its thing's one question, whether or not she bought
+  // it. No other question comes or goes.
+  claim every at, place in (old @shelf).places {
+    @shelf.places[at].price_to_check
+      == if is_ending and place.today.price is not none {
+        place.today.price
+      } else {
+        place.price_to_check
+      }
   }
 
   // Nothing leaves the basket but what she has asked to take out.
@@ -316,6 +329,38 @@ pub fn Shop.stock(edit self, position: Position, item: Item?) -> Refusal? {
   if @shelf.stock(position, item) is some(refusal) { return refusal }
   if @stage is :paying { @pay_if_able() }
   none
+}
+
+pub fn Shop.change_prices(edit self, change: PriceChange) {
+  // A price that's kept is saved as any other is. One that's forgotten changes nothing else, and
+  // "Back to usual" neither asks a question nor answers one.
+  claim every at, place in (old @shelf).places {
+    @shelf.places[at] == match change {
+      :keep(position)
+        if at == position
+          and place.item is some(usual)
+          and place.price_to_check is some(price) => Place {
+            item: Item { ..usual, price },
+            chosen: place.chosen,
+          }
+      :forget(position) if at == position => Place { ..place, price_to_check: none }
+      :back_to_usual => Place { ..place, today: Today {} }
+      else => place
+    }
+  }
+
+  // Whatever the answer, her basket and her purse stay as they are.
+  claim every at in 0..place_count { @chosen(at) == (old self).chosen(at) }
+  claim identical(@purse, old @purse)
+  claim @stage == if old @stage is :paying { @stage_with(@purse) } else { old @stage }
+
+  match change {
+    :keep(at) => @shelf.keep_price(at)
+    :forget(at) => @shelf.forget_price(at)
+    :back_to_usual => @shelf.back_to_usual()
+  }
+
+  if @stage is :paying { @pay_if_able() }
 }
 
 pub fn Shop.change_purse(edit self, change: PurseChange) {

@@ -110,3 +110,13 @@ test "she can't stay at the counter, or go back to it, with something that's sol
   for tap in [Tap.go_to_pay, :hand_over] { shop.tap(tap) }
   expect shop.stage is :choosing and shop.payment() is none and shop.purse.money() == 400
 }
+
+test "going back to usual prices sends her back to choose only if she can no longer pay" {
+  (usual, stage) = each((400, Stage.paying), (401, Stage.choosing))
+  var shop = after([:add(apple)])
+  _ = shop.stock(apple, Item { name: "Apple", symbol: :apple, tint: :red, price: usual })
+  shop = priced(shop, apple, 60)
+  shop.tap(:go_to_pay)
+  shop.change_prices(:back_to_usual)
+  expect shop.stage == stage and shop.shelf.total() == usual
+}

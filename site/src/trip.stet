@@ -3,7 +3,7 @@ import storage
 import ./item { Item }
 import ./sample
 import ./shelf { Correction, Position, Refusal }
-import ./shop { PurseChange, Shop, Tap }
+import ./shop { PriceChange, PurseChange, Shop, Tap }
 
 const settling_time = 600ms
 
@@ -20,6 +20,7 @@ pub live currency = @now.purse.currency
 pub live is_practice = @now.purse.is_practice
 pub live things = @now.shelf.chosen_things()
 pub live has_sold_out = @now.shelf.has_sold_out()
+pub live has_prices_to_check = @places.any(place => place.price_to_check is not none)
 pub live total = @now.shelf.total()
 pub live money = @now.purse.money()
 
@@ -96,6 +97,15 @@ pub fn change_purse(change: PurseChange) {
   var next = newest()
   if next.purse != shown { return }
   next.change_purse(change)
+  @saved.set(next)
+}
+
+// Nor does this to a shelf that isn't the one on the screen.
+pub fn change_prices(change: PriceChange) {
+  shown = copy @now.shelf
+  var next = newest()
+  if next.shelf != shown { return }
+  next.change_prices(change)
   @saved.set(next)
 }
 

@@ -1,0 +1,137 @@
+import test_tabs { BrowserTab, css }
+import ./helpers {
+  counted_sample, enter_price, figures, finished, load, marked, move_on, open_setup, priced,
+  saved_trip, shopping_for, sold_out,
+}
+import ./sample
+import ./shop { Shop }
+
+with test_tabs
+
+const juice = 2
+const chips = 4
+
+fn with_one(take shop: Shop, at: Position) -> Shop {
+  shop.tap(:add(at))
+  shop
+}
+
+fn questions(tab: BrowserTab) -> List<Text> { tab.texts(css(".price-check p")) }
+fn changes(tab: BrowserTab) -> List<Text> { tab.texts(css(".today p")) }
+fn price_at(tab: BrowserTab, at: Int) -> Text { tab.texts(css(".tile .price"))[at] }
+
+fn finish(tab: BrowserTab) {
+  for label in ["Go and pay", "I paid", "Empty my basket"] { move_on(tab, label) }
+}
+
+test "after her change, a grown-up is asked about the dearer juice, and can answer three ways" {
+  set_time_limit(120s)
+  tab = shopping_for(["Apple", "Juice", "Chips"])
+  enter_price(tab, "Juice", "1.40")
+  finish(tab)
+  expect price_at(tab, juice) == "$1.25" and marked(tab).is_empty()
+  open_setup(tab, button: "Add change")
+  for label in ["Add these to her purse", "Back to shopping"] { tab.click(label) }
+  tab.reload()
+  open_setup(tab, button: "Check prices")
+  expect questions(tab) == ["Juice cost $1.40, not $1.25."] and changes(tab).is_empty()
+
+  (button, price) = each(("Keep it", "$1.40"), ("Forget it", "$1.25"), ("Change Juice", "$1.30"))
+  tab.click(button)
+  if button == "Change Juice" {
+    tab.type("Price ($)", "1.30")
+    tab.click("Save")
+  }
+
+  expect questions(tab).is_empty()
+  tab.click("Back to shopping")
+  expect price_at(tab, juice) == price and marked(tab).is_empty() and tab.is_visible("Set up")
+}
+
+test "it asks about a price though she put the thing back, and with practice money too" {
+  set_time_limit(120s)
+  tab = shopping_for([])
+  load(tab, each(counted_sample(), sample.shop()))
+  for name in ["Juice", "Lollipop", "Comic"] { tab.click("Add {name}") }
+  enter_price(tab, "Lollipop", "0,30")
+  move_on(tab, "Put back 1 Lollipop")
+  finish(tab)
+  open_setup(tab, button: "Check prices")
+  expect questions(tab) == ["Lollipop cost $0.30, not $0.25."]
+}
+
+test "nothing is asked about what was only sold out, or a price that was put right" {
+  start = with_one(counted_sample(), juice)
+  expect finished(sold_out(start, chips)) == finished(start)
+  expect finished(priced(priced(start, juice, 1750), juice, 125)) == finished(start)
+}
+
+test "the setup lists today's changes, and \"Back to usual\" drops them with no question" {
+  set_time_limit(120s)
+  tab = shopping_for(["Ice cream"])
+  load(tab, sold_out(sold_out(priced(priced(saved_trip(tab), 7, 1750), juice, 99), juice), chips))
+  open_setup(tab)
+  expect changes(tab) == [
+    "Juice costs $0.99 today, not $1.25, and is sold out.",
+    "Chips is sold out today.",
+    "Ice cream costs $17.50 today, not $1.75.",
+  ]
+
+  tab.click("Back to usual")
+  expect not tab.is_visible("Back to usual")
+  tab.click("Back to shopping")
+  expect figures(tab) == ["$1.75", "$2.25 left", "$4.00"] and marked(tab).is_empty()
+  expect tab.count(css(".cross")) == 0
+  finish(tab)
+  open_setup(tab, button: "Add change")
+  expect questions(tab).is_empty()
+}
+
+// Juice and chips were both dearer on her last trip, and today the juice is dearer still.
+fn second_trip() -> Shop {
+  first = finished(priced(priced(with_one(counted_sample(), 0), juice, 140), chips, 105))
+  priced(with_one(first, juice), juice, 150)
+}
+
+test "a thing has one question, the latest, which waits until it's answered" {
+  tab = shopping_for([])
+  load(tab, second_trip())
+  open_setup(tab, button: "Check prices")
+  tab.click("Back to usual")
+  expect questions(tab) == ["Juice cost $1.40, not $1.25.", "Chips cost $1.05, not $0.99."]
+  load(tab, finished(second_trip()))
+  expect questions(tab) == ["Juice cost $1.50, not $1.25.", "Chips cost $1.05, not $0.99."]
+}
+
+test "saving or clearing a place drops its own change and question, and no other's" {
+  set_time_limit(120s)
+  tab = shopping_for([])
+  load(tab, sold_out(second_trip(), chips))
+  open_setup(tab, button: "Check prices")
+  if each(true, false) {
+    for label in ["Change Chips", each("Save", "Take off the shelf")] { tab.click(label) }
+  } else {
+    tab.click(css("[aria-labelledby=price-check-{chips}] .primary"))
+  }
+
+  expect questions(tab) == ["Juice cost $1.40, not $1.25."]
+  expect changes(tab) == ["Juice costs $1.50 today, not $1.25."]
+}
+
+test "a double tap on an answer doesn't answer the next question too" {
+  tab = shopping_for([])
+  load(tab, second_trip())
+  open_setup(tab, button: "Check prices")
+  tab.double_click(css("[aria-labelledby=price-check-{juice}] .primary"))
+  expect questions(tab) == ["Chips cost $1.05, not $0.99."] and price_at(tab, juice) == "$1.40"
+}
+
+test "a tab that missed a newer question doesn't answer it" {
+  tab = shopping_for([])
+  load(tab, second_trip())
+  open_setup(tab, button: "Check prices")
+  newer = finished(second_trip())
+  load(tab, newer, is_heard: false)
+  tab.click(css("[aria-labelledby=price-check-{juice}] .primary"))
+  expect saved_trip(tab) == newer and questions(tab)[0] == "Juice cost $1.50, not $1.25."
+}
