@@ -15,15 +15,15 @@ p { flex: 1; align-content: center; margin: 0; line-height: 1.2; text-align: cen
 .kinds { display: flex; flex-wrap: wrap; align-items: end; justify-content: center; gap: calc(var(--mm) * 3) }
 .kind { display: grid; justify-items: center }
 
-/* It's no wider than the smallest coin, and overlaps only the rim. */
+/* It overlaps only the coin's rim. Rounder corners would cut into two digits. */
 .count {
-  width: calc(var(--mm) * 16);
-  margin-top: calc(var(--mm) * -2);
-  border-radius: 1em;
+  width: calc(var(--mm) * var(--count-width));
+  margin-top: calc(var(--mm) * -4);
+  border-radius: calc(var(--mm) * 4);
   background: var(--primary);
   color: white;
-  font-size: calc(var(--mm) * 12);
-  line-height: calc(var(--mm) * (var(--count-height) + 2));
+  font-size: calc(var(--mm) * 11.5);
+  line-height: calc(var(--mm) * (var(--count-height) + 4));
   text-align: center;
 }
 

@@ -45,6 +45,7 @@ view Contents() {
     if purse_layout.arrange(@kinds, @room) is some(layout) {
       <div
         style.--mm="{F64(layout.scale) / 100.0}px"
+        style.--count-width="{purse_layout.count_width}"
         style.--count-height="{purse_layout.count_height}"
       >
         if layout.is_counted {
@@ -52,7 +53,7 @@ view Contents() {
             for pile in @largest_first key pile.value {
               <div class="kind">
                 <Coin currency={trip.currency} value={pile.value}/>
-                <b class="count">"{pile.count}"</b>
+                <b class="count"><span>"{pile.count}"</span></b>
               </div>
             }
           </div>

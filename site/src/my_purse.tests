@@ -54,6 +54,21 @@ test "on any screen, her purse shows all of her money, with nothing cut off" {
   }
 }
 
+test "on any screen, a count of 99 stays inside its badge, clear of the rounded corners" {
+  set_time_limit(240s)
+  tab = shopping_for([])
+  fullest = purse_of(Currency.all[each(0..Currency.all.size)], () => 99)
+  load(tab, Shop(sample.shop().shelf, fullest))
+  for (width, height) in screens {
+    tab.resize(width, height)
+    expect_whole_purse(tab, fullest)
+    badges = tab.bounding_boxes(css(".my-purse .count"))
+    for i, digits in tab.bounding_boxes(css(".my-purse .count span")) {
+      expect is_inside(digits, badges[i]) and digits.width <= badges[i].width * 0.75
+    }
+  }
+}
+
 test "her coins are counted only while the window is too small for them all" {
   tab = shopping_for([])
   tab.resize(568, 320)

@@ -5,7 +5,8 @@ import ./card_grid { Room }
 // coins.css and my_purse.css leave this between coins.
 const gap = 3
 
-// A count hangs this far below its coin.
+// A count is this wide, and hangs this far below its coin.
+pub const count_width = 18
 pub const count_height = 11
 
 const largest_scale = 240
@@ -23,7 +24,12 @@ pub fn arrange(kinds: [Kind], room: Room) -> Layout? {
     return Layout { is_counted: false, scale }
   }
 
-  once = kinds.map(kind => Kind { ..kind, height: kind.height + count_height, count: 1 })
+  once = kinds.map(kind => Kind {
+    width: max(kind.width, count_width),
+    height: kind.height + count_height,
+    count: 1,
+  })
+
   Layout { is_counted: true, scale: try largest_fitting(once, room, 1) }
 }
 
