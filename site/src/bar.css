@@ -20,7 +20,21 @@
   background: var(--paper);
 }
 
-.tube div { flex: none; box-shadow: inset -2px 0 var(--paper); transition: width 0.5s }
+.tube div {
+  display: grid;
+  flex: none;
+  place-content: center;
+  container-type: size;
+  box-shadow: inset -2px 0 var(--paper);
+  transition: width 0.5s;
+}
+
+/* A picture has its piece's color, so it's on a pale disc. That needs a piece as wide as it's high. */
+.disc { --picture-size: 80cqh; display: none; padding: 6cqh; border-radius: 50%; background: var(--paper) }
+
+@container (min-aspect-ratio: 1) {
+  .disc { display: block }
+}
 
 .spill {
   grid-area: spill;

@@ -1,11 +1,20 @@
 // The bar is a tube that holds exactly her money. What doesn't fit spills out of its end.
 import icons { Icon }
+import ./picture { Picture }
+import ./piles { Pile, worth }
 import ./trip
 
 // How much of the tube an amount fills. The scale depends only on her money, so it stays the same
 // while she chooses.
 fn percent_of_tube(amount: Int, money: Int) -> F64 {
   if amount == 0 { 0.0 } else if amount >= money { 100.0 } else { F64(amount * 100) / F64(money) }
+}
+
+// A piece stops at the tube's end, so that its picture is in the part that shows.
+fn percent_of_piece(basket: [Pile], at: Int, money: Int) -> F64 {
+  before = worth(basket[..at])
+  cost = worth(basket[at..=at])
+  percent_of_tube(if before == 0 { cost } else { min(cost, max(0, money - before)) }, money)
 }
 
 // The room for a spill is a fifth as long as the tube. Even one cent over has to be plain to see.
@@ -35,8 +44,10 @@ pub view Bar() {
       basket = trip.now.shelf.basket()
       for at, place in trip.places key at {
         item = place.item else continue
-        percent = percent_of_tube(basket[at].value * basket[at].count, trip.money)
-        <div id="fill-{at}" style.width="{percent}%" style.background-color={item.tint.color}></div>
+        percent = percent_of_piece(basket, at, trip.money)
+        <div id="fill-{at}" style.width="{percent}%" style.background-color={item.tint.color}>
+          if percent > 0.0 { <span class="disc"><Picture symbol={item.symbol} tint={item.tint}/></span> }
+        </div>
       }
     </div>
     <div class="spill" style.width="{percent_of_spill(trip.total, trip.money)}%"></div>

@@ -1,7 +1,7 @@
 import test_tabs { BoundingBox, BrowserTab, css, open_tab, wait }
 import ./helpers {
-  counted_sample, figures, is_inside, load, marked, move_on, open_setup, priced, saved_trip, screens,
-  shopping_for, sold_out, window_of,
+  counted_sample, figures, is_inside, load, marked, move_on, open_setup, priced, saved_trip,
+  screens, shopping_for, sold_out, window_of,
 }
 import ./item { Item, Symbol, max_name_length }
 import ./purse { Purse }
@@ -46,6 +46,27 @@ test "a full bar doesn't spill, and one more thing does, but stays in the basket
   expect figures(tab) == ["$4.60", "$0.60 too much", "$4.00"] and width(tab, ".spill") == "75%"
   wait(1h)
   expect tab.count(css(".basket button")) == 3
+}
+
+test "each piece of the bar has its thing's picture, if there's room for all of it" {
+  set_time_limit(240s)
+  tab = shopping_for(["Apple", "Banana", "Juice", "Milk", "Chocolate", "Comic", "Ball"])
+
+  // The banana is a sliver, the milk is sold out, the comic is cut short, and the ball has spilled.
+  load(tab, sold_out(priced(saved_trip(tab), 1, 2), 3))
+  wait(1s)
+  for (width, height) in screens {
+    tab.resize(width, height)
+    tube = tab.bounding_box(css(".tube"))
+    shown =
+      List.filled_by(place_count, at => at).filter(at => tab.is_visible(css("#fill-{at} .picture")))
+    expect shown == [0, 2, 6, 10]
+    for (at, symbol) in [(0, "apple"), (2, "juice"), (6, "chocolate"), (10, "comic")] {
+      picture = tab.bounding_box(css("#fill-{at} [data-symbol={symbol}]"))
+      expect is_inside(picture, tab.bounding_box(css("#fill-{at}"))) and is_inside(picture, tube)
+      expect picture.width >= 18.0
+    }
+  }
 }
 
 test "a tap in the basket takes out just one" {
