@@ -108,6 +108,16 @@ test "a bad price is refused by name, and neither that nor \"Cancel\" applies an
   expect saved_trip(tab) == before
 }
 
+test "on a phone, a form that changes nothing leaves her at her request" {
+  tab = paying_for(["Apple"])
+  tab.resize(360, 640)
+  move_on(tab, "Next")
+  open_form(tab)
+  tab.type("Price of one Apple", ",6")
+  move_on(tab, "Show her")
+  expect tab.count(css("dialog")) == 0 and tab.is_visible("I show this")
+}
+
 test "a wrong answer to the grown-ups' question opens no form" {
   tab = paying_for(["Apple", "Juice"])
   for label in ["Help", "Something is different"] { tab.click(label) }

@@ -271,6 +271,11 @@ pub fn Shop.correct(edit self, corrections: Map<Int, Correction>) {
     }
   }
 
+  // No thing is left marked for costing what it usually does.
+  claim every place in @shelf.places {
+    if place.item is some(usual) { place.today.price != usual.price }
+  }
+
   // If anything has changed, she's the one who decides how to go on.
   claim @stage == if @shelf == old @shelf { old @stage } else { Stage.choosing }
 

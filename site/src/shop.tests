@@ -1,4 +1,5 @@
 import ./helpers { counted_sample, priced, sold_out }
+import ./item { Price }
 import ./sample
 
 const apple = 0
@@ -119,4 +120,82 @@ test "going back to usual prices sends her back to choose only if she can no lon
   shop.tap(:go_to_pay)
   shop.change_prices(:back_to_usual)
   expect shop.stage == stage and shop.shelf.total() == usual
+}
+
+// With few places and prices, one step often undoes or repeats another.
+type Spot = Int where 0 <= it <= 2
+
+type Step =
+  | add(Spot)
+  | first_card
+  | pay
+  | go_back
+  | empty
+  | say(Spot, Spot, Bool)
+  | save(Spot, Spot)
+  | keep(Spot)
+  | forget(Spot)
+  | back_to_usual
+
+// A plain model of one thing, from the ticket's words.
+data Tag { usual: Int, today: Int, is_sold_out: Bool = false, asked: Int? = none }
+
+test "prices and questions follow a plain model, and the trip reads back as it's saved" (
+  steps: List<Step>,
+) {
+  prices: [Price; 3] = [60, 35, 125]
+  var shop = counted_sample(), tags = prices.map(price => Tag { usual: price, today: price })
+  for step in steps {
+    is_paid = shop.stage is :paid(_)
+    match step {
+      :add(at) => shop.tap(:add(at))
+      :first_card => if shop.ways_to_put_back().first() is some(way) { shop.tap(:put_back(way)) }
+      :pay => for tap in [Tap.go_to_pay, :hand_over] { shop.tap(tap) }
+      :go_back => shop.tap(:go_back)
+      :empty => {
+        shop.tap(:empty_basket)
+        for edit tag in tags {
+          asked = if tag.today != tag.usual { some(tag.today) } else { tag.asked }
+          if is_paid { tag = Tag { usual: tag.usual, today: tag.usual, asked } }
+        }
+      }
+      :say(at, which, is_sold_out) => {
+        shop.correct(
+          Map.of([Int(at)], it => (it, Correction { price: prices[which], is_sold_out }))
+        )
+        if not is_paid {
+          tags[at] = Tag { ..tags[at], today: prices[which], is_sold_out }
+        }
+      }
+      :save(at, which) => {
+        usual = shop.shelf.places[at].item else panic("the sample shelf is full")
+        expect shop.stock(at, Item { ..usual, price: prices[which] }) is none
+        tags[at] = Tag { usual: prices[which], today: prices[which] }
+      }
+      :keep(at) => {
+        shop.change_prices(:keep(at))
+        if tags[at].asked is some(price) { tags[at] = Tag { usual: price, today: price } }
+      }
+      :forget(at) => {
+        shop.change_prices(:forget(at))
+        tags[at].asked = none
+      }
+      :back_to_usual => {
+        shop.change_prices(:back_to_usual)
+        for edit tag in tags { tag = Tag { ..tag, today: tag.usual, is_sold_out: false } }
+      }
+    }
+
+    var total = 0
+    for at, tag in tags {
+      place = shop.shelf.places[at]
+      expect place.item?.price == tag.usual and place.item_today()?.price == tag.today
+      expect place.is_changed() == (tag.is_sold_out or tag.today != tag.usual)
+      expect place.price_to_check == tag.asked
+      if not tag.is_sold_out { total += place.chosen * tag.today }
+    }
+
+    expect shop.shelf.total() == total
+    expect json.try_decode<Shop>(json.encode(shop)) == shop
+  }
 }
