@@ -68,7 +68,13 @@ view Page() {
         <div class="corner">
           if trip.now.stage is not :paid(_) { <Help/> }
           <button class="small set-up" on.click={@side = :at_gate}>
-            if trip.now.purse.uncounted_change > 0 { "Add change" } else if trip.has_prices_to_check { "Check prices" } else { "Set up" }
+            if trip.now.purse.uncounted_change > 0 {
+              "Add change"
+            } else if trip.has_prices_to_check {
+              "Check prices"
+            } else {
+              "Set up"
+            }
           </button>
         </div>
       }
@@ -78,7 +84,11 @@ view Page() {
     </main>
     if trip.is_unreadable { <LostSetup/> }
     if @side is :at_gate {
-      <Gate purpose="Set up her shelf and her purse." on.pass={@side = :setup} on.close={close_gate()}/>
+      <Gate
+        purpose="Set up her shelf and her purse."
+        on.pass={@side = :setup}
+        on.close={close_gate()}
+      />
     }
   </div>
 }

@@ -46,7 +46,9 @@ pub view Bar() {
         item = place.item else continue
         percent = percent_of_piece(basket, at, trip.money)
         <div id="fill-{at}" style.width="{percent}%" style.background-color={item.tint.color}>
-          if percent > 0.0 { <span class="disc"><Picture symbol={item.symbol} tint={item.tint}/></span> }
+          if percent > 0.0 {
+            <span class="disc"><Picture symbol={item.symbol} tint={item.tint}/></span>
+          }
         </div>
       }
     </div>

@@ -19,7 +19,11 @@ pub view BasketView() {
               aria-description="{place.chosen} in the basket{mark_in_words(place.today)}"
               on.click={trip.tap(:take_out(at))}
             >
-              <Picture symbol={item.symbol} tint={item.tint} is_crossed_out={place.today.is_sold_out}/>
+              <Picture
+                symbol={item.symbol}
+                tint={item.tint}
+                is_crossed_out={place.today.is_sold_out}
+              />
               <PriceMark today={place.today}/>
               <span class="minus"><Icon name={icons.minus}/></span>
               if place.chosen > 1 { <span class="count">"{place.chosen}"</span> }

@@ -20,8 +20,8 @@ pub view CashierForm(on.close) {
       if place.chosen == 0 and not place.is_changed() { continue }
       usual = place.item else continue
       price = write_price(place.today.price else usual.price)
-      listed.push(@edits.get((at, usual))
-        else Row { at, usual, price, is_sold_out: place.today.is_sold_out })
+      unedited = Row { at, usual, price, is_sold_out: place.today.is_sold_out }
+      listed.push(@edits.get((at, usual)) else unedited)
     }
 
     listed

@@ -1,7 +1,7 @@
 import test_tabs { BoundingBox, BrowserTab, css }
 import ./helpers {
-  card_labels, counted_sample, figures, is_inside, load, move_on, saved_trip, screens, shopping_for, sold_out,
-  window_of,
+  card_labels, counted_sample, figures, is_inside, load, move_on, saved_trip, screens, shopping_for,
+  sold_out, window_of,
 }
 import ./shop { Shop }
 

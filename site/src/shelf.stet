@@ -18,7 +18,12 @@ pub Today is Json
 pub data Correction { price: Price, is_sold_out: Bool }
 
 // `price_to_check` is what it cost on an earlier trip, until a grown-up keeps or forgets that.
-pub data Place { item: Item? = none, chosen: Chosen = 0, today: Today = Today {}, price_to_check: Price? = none }
+pub data Place {
+  item: Item? = none,
+  chosen: Chosen = 0,
+  today: Today = Today {},
+  price_to_check: Price? = none,
+}
   where if item is some(usual) {
     today.price != usual.price and price_to_check != usual.price
   } else {
@@ -57,7 +62,10 @@ pub fn Shelf.basket(self) -> List<Pile> {
   claim result.size == @places.size
   claim every at, place in @places {
     result[at].count == place.chosen
-      and if place.item is some(item) { result[at].value == if place.today.is_sold_out { 0 } else { place.today.price else item.price } }
+      and if place.item is some(item) {
+        result[at].value
+          == if place.today.is_sold_out { 0 } else { place.today.price else item.price }
+      }
   }
 
   @places.map(place => place.pile())
@@ -79,7 +87,9 @@ pub fn Shelf.has_sold_out(self) -> Bool {
 // Some of one thing, at today's price.
 pub data Thing { item: Item, count: Int, is_sold_out: Bool }
 
-spec fn Thing.cost(self) -> Int { if @is_sold_out { 0 } else { @item.price * @count } }
+spec fn Thing.cost(self) -> Int {
+  if @is_sold_out { 0 } else { @item.price * @count }
+}
 
 // What's shown for one place: its own thing with the part's count, or nothing if that count is 0.
 spec fn Shelf.thing_at(self, part: [Pile], at: Int) -> [Thing] {
@@ -190,7 +200,10 @@ pub fn Shelf.forget_price(edit self, at: Position) { @places[at].price_to_check 
 pub fn Shelf.correct(edit self, corrections: Map<Int, Correction>) {
   for at, edit place in @places {
     if corrections.get(at) is some(said) and place.item is some(usual) {
-      place.today = Today { price: if said.price == usual.price { none } else { said.price }, is_sold_out: said.is_sold_out }
+      place.today = Today {
+        price: if said.price == usual.price { none } else { said.price },
+        is_sold_out: said.is_sold_out,
+      }
     }
   }
 }

@@ -92,13 +92,9 @@ pub fn Shop.payment(self) -> Payment? {
 // How many of the thing at `at` a tap should leave in her basket.
 spec fn Shop.chosen_after(self, tap: Tap, at: Int) -> Int {
   match (@stage, tap) {
-    (:choosing, :add(position))
-      if at == position
-        and @shelf.places[at].item is not none => if @shelf.places[at].today.is_sold_out {
-          @chosen(at)
-        } else {
-          min(@chosen(at) + 1, max_chosen)
-        }
+    (:choosing, :add(_)) if @shelf.places[at].today.is_sold_out => @chosen(at)
+    (:choosing, :add(position)) if at == position and @shelf.places[at].item is not none =>
+      min(@chosen(at) + 1, max_chosen)
     (:choosing, :take_out(position)) if at == position => max(@chosen(at) - 1, 0)
     (:choosing, :put_back(way)) if @ways_to_put_back().has(way) => @chosen(at) - way[at].count
     (:paid(_), :empty_basket) => 0
