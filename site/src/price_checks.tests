@@ -1,7 +1,7 @@
 import test_tabs { BrowserTab, css }
 import ./helpers {
-  counted_sample, enter_price, figures, finished, load, marked, move_on, open_setup, priced,
-  saved_trip, shopping_for, sold_out,
+  card_labels, counted_sample, enter_price, figures, finished, load, marked, move_on, open_setup,
+  priced, saved_trip, shopping_for, sold_out, switch_sold_out,
 }
 import ./sample
 import ./shop { Shop }
@@ -108,14 +108,68 @@ test "saving or clearing a place drops its own change and question, and no other
   tab = shopping_for([])
   load(tab, sold_out(second_trip(), chips))
   open_setup(tab, button: "Check prices")
-  if each(true, false) {
-    for label in ["Change Chips", each("Save", "Take off the shelf")] { tab.click(label) }
-  } else {
-    tab.click(css("[aria-labelledby=price-check-{chips}] .primary"))
-  }
-
+  for label in ["Change Chips", each("Save", "Take off the shelf")] { tab.click(label) }
   expect questions(tab) == ["Juice cost $1.40, not $1.25."]
   expect changes(tab) == ["Juice costs $1.50 today, not $1.25."]
+}
+
+test "keeping a price drops its own question, and nothing that the cashier said" {
+  tab = shopping_for([])
+  load(tab, sold_out(second_trip(), chips))
+  open_setup(tab, button: "Check prices")
+  tab.click(css("[aria-labelledby=price-check-{chips}] .primary"))
+  expect questions(tab) == ["Juice cost $1.40, not $1.25."]
+  expect changes(tab) == ["Juice costs $1.50 today, not $1.25.", "Chips is sold out today."]
+}
+
+// She has one juice, and the question about its $1.40 is waiting from an earlier trip.
+fn with_old_question() -> BrowserTab {
+  tab = shopping_for([])
+  load(tab, with_one(finished(priced(with_one(counted_sample(), 0), juice, 140)), juice))
+  tab
+}
+
+fn keep_old_price(tab: BrowserTab) {
+  open_setup(tab, button: "Check prices")
+  expect questions(tab) == ["Juice cost $1.40, not $1.25."]
+  tab.click("Keep it")
+  expect questions(tab).is_empty() and price_at(tab, juice) == "$1.40"
+  tab.click("Back to shopping")
+}
+
+test "she's still paying today's price after an old one is kept, and it's asked about afterwards" {
+  set_time_limit(120s)
+  tab = with_old_question()
+  enter_price(tab, "Juice", "1.60")
+  move_on(tab, "Go and pay")
+  keep_old_price(tab)
+  expect tab.is_visible("It comes to $1.60.")
+  for label in ["I paid", "Empty my basket"] { move_on(tab, label) }
+  open_setup(tab, button: "Add change")
+  expect questions(tab) == ["Juice cost $1.60, not $1.40."]
+}
+
+test "if the price that's kept is today's too, it's unmarked, and no question follows" {
+  set_time_limit(120s)
+  tab = with_old_question()
+  enter_price(tab, "Juice", "1.40")
+  expect marked(tab) == ["Juice", "$1.40"]
+  move_on(tab, "Go and pay")
+  keep_old_price(tab)
+  move_on(tab, "Back")
+  expect price_at(tab, juice) == "$1.40" and marked(tab).is_empty()
+  finish(tab)
+  open_setup(tab, button: "Add change")
+  expect questions(tab).is_empty()
+}
+
+test "what's sold out is still sold out after its old price is kept" {
+  set_time_limit(120s)
+  tab = with_old_question()
+  switch_sold_out(tab, "Juice")
+  keep_old_price(tab)
+  expect card_labels(tab) == ["Put back 1 Juice"] and not tab.is_visible("Go and pay")
+  expect tab.attribute(css(".tile .picture:has(.cross)"), "data-symbol") == "juice"
 }
 
 test "a double tap on an answer doesn't answer the next question too" {

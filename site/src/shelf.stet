@@ -187,11 +187,13 @@ pub fn Shelf.back_to_usual(edit self) {
   for edit place in @places { place.today = Today {} }
 }
 
-// It's a price change like any other, which is never refused.
+// The question is about an earlier trip, so what the cashier said today still stands.
 pub fn Shelf.keep_price(edit self, at: Position) {
   price = @places[at].price_to_check else return
   usual = @places[at].item else return
-  _ = @stock(at, Item { ..usual, price })
+  var today = @places[at].today
+  if today.price == price { today.price = none }
+  @places[at] = Place { item: Item { ..usual, price }, chosen: @places[at].chosen, today }
 }
 
 pub fn Shelf.forget_price(edit self, at: Position) { @places[at].price_to_check = none }

@@ -333,7 +333,7 @@ pub fn Shop.stock(edit self, position: Position, item: Item?) -> Refusal? {
 }
 
 pub fn Shop.change_prices(edit self, change: PriceChange) {
-  // A price that's kept is saved as any other is. One that's forgotten changes nothing else, and
+  // A price that's kept becomes the usual one. One that's forgotten changes nothing else, and
   // "Back to usual" neither asks a question nor answers one.
   claim every at, place in (old @shelf).places {
     @shelf.places[at] == match change {
@@ -343,10 +343,23 @@ pub fn Shop.change_prices(edit self, change: PriceChange) {
           and place.price_to_check is some(price) => Place {
             item: Item { ..usual, price },
             chosen: place.chosen,
+            today: if place.today.price == price {
+              Today { ..place.today, price: none }
+            } else {
+              place.today
+            },
           }
       :forget(position) if at == position => Place { ..place, price_to_check: none }
       :back_to_usual => Place { ..place, today: Today {} }
       else => place
+    }
+  }
+
+  // No answer undoes what the cashier said today: she pays that price, and what's gone is gone.
+  claim if change is not :back_to_usual {
+    every at, place in (old @shelf).places {
+      @shelf.places[at].today.is_sold_out == place.today.is_sold_out
+        and if place.today.price is some(said) { @shelf.places[at].item_today()?.price == said }
     }
   }
 

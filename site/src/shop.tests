@@ -174,7 +174,11 @@ test "prices and questions follow a plain model, and the trip reads back as it's
       }
       :keep(at) => {
         shop.change_prices(:keep(at))
-        if tags[at].asked is some(price) { tags[at] = Tag { usual: price, today: price } }
+        tag = copy tags[at]
+        if tag.asked is some(price) {
+          today = if tag.today == tag.usual { price } else { tag.today }
+          tags[at] = Tag { usual: price, today, is_sold_out: tag.is_sold_out }
+        }
       }
       :forget(at) => {
         shop.change_prices(:forget(at))
