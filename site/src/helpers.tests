@@ -54,6 +54,12 @@ pub fn sold_out(take trip: Shop, at: Int) -> Shop {
   trip
 }
 
+// That trip, in a store that rounds cash.
+pub fn rounding(take trip: Shop) -> Shop {
+  trip.set_rounding(true)
+  trip
+}
+
 // That trip, once she has paid and emptied her basket.
 pub fn finished(take trip: Shop) -> Shop {
   for tap in [Tap.go_to_pay, :hand_over, :empty_basket] { trip.tap(tap) }

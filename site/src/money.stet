@@ -37,6 +37,28 @@ pub fn Currency.coin_name(self, value: Value) -> Text {
   "{@face(value)} {kind}"
 }
 
+// A cash total as a till rounds it, to the nearest 5. It never makes a basket free.
+pub fn round_to_five(total: Int) -> Int {
+  require total >= 0
+  claim result
+    == if total <= 2 {
+      total
+    } else {
+      match total % 10 {
+        1 | 6 => total - 1
+        2 | 7 => total - 2
+        3 | 8 => total + 2
+        4 | 9 => total + 1
+        else => total
+      }
+    }
+
+  if total <= 2 { total } else { (total + 2) / 5 * 5 }
+}
+
+expect [0, 1, 2, 3, 4, 5, 6, 7, 8, 9, 10, 11, 12].map(round_to_five)
+  == [0, 1, 2, 5, 5, 5, 5, 5, 10, 10, 10, 10, 10]
+
 expect Currency.dollars.write(5) == "$0.05"
 expect Currency.pounds.write(1230) == "£12.30"
 expect Currency.dollars.coin_name(100) == "$1 bill"

@@ -2,7 +2,7 @@
 // what the cashier says.
 import json { Json }
 import ./item { Item }
-import ./money { Currency }
+import ./money { Currency, round_to_five }
 import ./paying { Payment }
 import ./piles { Count, Pile, is_part_of, splits_into, sum_of, worth }
 import ./purse { Purse }
@@ -34,7 +34,13 @@ pub type PurseChange =
 
 pub type PriceChange = keep(Position) | forget(Position) | back_to_usual
 
-pub type Shop { pub readonly shelf: Shelf, pub readonly purse: Purse, pub readonly stage: Stage }
+pub type Shop {
+  pub readonly shelf: Shelf,
+  pub readonly purse: Purse,
+  pub readonly stage: Stage,
+  // It isn't part of the purse, since it has to outlast a new one, and "Not paid yet".
+  pub readonly rounds_cash: Bool = false,
+}
   // "Not paid yet" can't swap her real purse for a practice one, or the other way round.
   claim if @stage is :paid(receipt) and receipt.purse_before is some(before) {
     before.is_practice == @purse.is_practice
@@ -77,16 +83,38 @@ pub fn Shop.ways_to_put_back(self) -> List<List<Pile>> {
   putting_back.ways(@shelf.basket(), @purse.money())
 }
 
+// What she pays for her basket. She chooses by its exact total, and any basket that's within her
+// money can be paid for, so a total isn't rounded up to more than she has.
+pub fn Shop.cash_total(self) -> Int {
+  claim result
+    == if @rounds_cash and round_to_five(@shelf.total()) <= @purse.money() {
+      round_to_five(@shelf.total())
+    } else {
+      @shelf.total()
+    }
+
+  // However many things she has, rounding moves the total by 2 cents at most, and never makes it
+  // free or more than she can pay.
+  claim -2 <= result - sum_of(@shelf.basket()) <= 2
+  claim if 0 < sum_of(@shelf.basket()) <= sum_of(@purse.coins) {
+    0 < result <= sum_of(@purse.coins)
+  }
+
+  if not @rounds_cash { return @shelf.total() }
+  rounded = round_to_five(@shelf.total())
+  if rounded <= @purse.money() { rounded } else { @shelf.total() }
+}
+
 pub fn Shop.payment(self) -> Payment? {
   claim (result is not none) == (0 < @shelf.total() <= @purse.money() and not @shelf.has_sold_out())
   claim if result is some(payment) {
     is_part_of(payment.coins, @purse.coins)
       and payment.change >= 0
-      and worth(payment.coins) == @shelf.total() + payment.change
+      and worth(payment.coins) == @cash_total() + payment.change
   }
 
-  if @shelf.total() == 0 or @shelf.has_sold_out() { return none }
-  paying.pay(@purse.coins, @shelf.total())
+  if not (0 < @shelf.total() <= @purse.money()) or @shelf.has_sold_out() { return none }
+  paying.pay(@purse.coins, @cash_total())
 }
 
 // How many of the thing at `at` a tap should leave in her basket.
@@ -187,9 +215,9 @@ pub fn Shop.tap(edit self, tap: Tap) {
     else => identical(@purse, old @purse)
   }
 
-  // Paying leaves her poorer by the price of her basket, to the cent.
+  // Paying leaves her poorer by the price of her basket in cash, to the cent.
   claim if old @stage is not :paid(_) and @stage is :paid(_) {
-    @purse.all_she_has() == (old @purse).all_she_has() - sum_of(@shelf.basket())
+    @purse.all_she_has() == (old @purse).all_she_has() - (old self).cash_total()
   }
 
   // She never pays twice for one basket. If it stops being paid for, either she has emptied it or
@@ -202,6 +230,7 @@ pub fn Shop.tap(edit self, tap: Tap) {
   claim @purse.is_practice == (old @purse).is_practice
 
   claim @stage == (old self).stage_after(tap)
+  claim @rounds_cash == old @rounds_cash
 
   match (copy @stage, tap) {
     (:choosing, :add(at)) => @shelf.add_one(at)
@@ -274,6 +303,7 @@ pub fn Shop.correct(edit self, corrections: Map<Int, Correction>) {
 
   // If anything has changed, she's the one who decides how to go on.
   claim @stage == if @shelf == old @shelf { old @stage } else { Stage.choosing }
+  claim @rounds_cash == old @rounds_cash
 
   if @stage is :paid(_) { return }
   before = copy @shelf
@@ -327,6 +357,8 @@ pub fn Shop.stock(edit self, position: Position, item: Item?) -> Refusal? {
   claim @stage
     == if old @stage is :paying and result is none { @stage_with(@purse) } else { old @stage }
 
+  claim @rounds_cash == old @rounds_cash
+
   if @shelf.stock(position, item) is some(refusal) { return refusal }
   if @stage is :paying { @pay_if_able() }
   none
@@ -367,6 +399,7 @@ pub fn Shop.change_prices(edit self, change: PriceChange) {
   claim every at in 0..place_count { @chosen(at) == (old self).chosen(at) }
   claim identical(@purse, old @purse)
   claim @stage == if old @stage is :paying { @stage_with(@purse) } else { old @stage }
+  claim @rounds_cash == old @rounds_cash
 
   match change {
     :keep(at) => @shelf.keep_price(at)
@@ -446,6 +479,9 @@ pub fn Shop.change_purse(edit self, change: PurseChange) {
     :paid(receipt) => :paid(Receipt { ..receipt, purse_before: none })
   }
 
+  // The switch outlasts the end of practice, and a change of currency.
+  claim @rounds_cash == old @rounds_cash
+
   match (change, @purse.is_practice) {
     (:count(value, count), false) => @purse.set_count(value, count)
     (:currency(currency), false) => if currency != @purse.currency { @purse = Purse(currency) }
@@ -460,4 +496,14 @@ pub fn Shop.change_purse(edit self, change: PurseChange) {
 
   if edit @stage is :paid(receipt) { receipt.purse_before = none }
   if @stage is :paying { @pay_if_able() }
+}
+
+// Unlike a change to her purse, this doesn't settle a payment.
+pub fn Shop.set_rounding(edit self, is_on: Bool) {
+  claim identical(self, Shop { ..old self, rounds_cash: is_on })
+
+  // Whichever way it's flipped, she can pay if she could before.
+  claim (@payment() is none) == ((old self).payment() is none)
+
+  @rounds_cash = is_on
 }

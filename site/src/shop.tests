@@ -1,9 +1,11 @@
-import ./helpers { counted_sample, priced, sold_out }
+import ./helpers { counted_sample, priced, rounding, sold_out }
 import ./item { Price }
 import ./sample
 
 const apple = 0
+const chips = 4
 const ice_cream = 7
+const lollipop = 8
 const comic = 10
 
 fn after(taps: [Tap]) -> Shop {
@@ -120,6 +122,59 @@ test "going back to usual prices sends her back to choose only if she can no lon
   shop.tap(:go_to_pay)
   shop.change_prices(:back_to_usual)
   expect shop.stage == stage and shop.shelf.total() == usual
+}
+
+// What she hands over, and her change.
+fn given(shop: Shop) -> (Int, Int)? {
+  shop.payment().map(payment => (worth(payment.coins), payment.change))
+}
+
+test "it's the total that's rounded, and not each price" {
+  (count, exact, rounded) = each(
+    (1, (100, 1), (100, 0)),
+    (2, (200, 2), (200, 0)),
+    (3, (300, 3), (300, 5)),
+    (4, (396, 0), (395, 0)),
+  )
+  shop = after(List.filled(count, Tap.add(chips)))
+  expect given(shop) == exact and given(rounding(shop)) == rounded
+}
+
+test "a total that would round up to more than she has is paid as it is" {
+  (price, paid) = each((397, 395), (398, 398), (399, 399))
+  var shop = rounding(priced(after([:add(lollipop)]), lollipop, price))
+  shop.change_purse(:count(1, 4))
+  expect given(shop) == (paid, 0) and shop.ways_to_put_back().is_empty()
+  for tap in [Tap.go_to_pay, :hand_over] { shop.tap(tap) }
+  expect shop.purse.money() == 399 - paid
+}
+
+test "a total that's over her money is too much, though it would round down to it" {
+  var shop = rounding(priced(after([:add(lollipop)]), lollipop, each(401, 402)))
+  shop.tap(:go_to_pay)
+  expect shop.stage is :choosing and shop.payment() is none and shop.ways_to_put_back().size == 1
+}
+
+// A plain model, from the ticket's words.
+fn at_the_till(total: Int) -> Int {
+  if total is 1 | 2 { return total }
+  step = if total % 10 is 1 | 2 | 6 | 7 { -1 } else { 1 }
+  var cash = total
+  while cash % 5 != 0 { cash += step }
+  cash
+}
+
+test "at every price, her coins are those for the till's amount, and she chooses as she did" {
+  var start = after([:add(lollipop)])
+  start.change_purse(:count(1, each(0..=5)))
+  money = start.purse.money()
+  for price in 1..=money + 3 {
+    exact = priced(start, lollipop, price)
+    cash = if price <= money and at_the_till(price) <= money { at_the_till(price) } else { price }
+    expect exact.payment() == paying.pay(start.purse.coins, price)
+    expect rounding(exact).payment() == paying.pay(start.purse.coins, cash)
+    expect rounding(exact).ways_to_put_back() == exact.ways_to_put_back()
+  }
 }
 
 // With few places and prices, one step often undoes or repeats another.
