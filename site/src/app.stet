@@ -25,11 +25,12 @@ const config = site.Config {
   },
 }
 
-// Only her screens tap, and only the setup changes the shelf or counts her purse.
+// Only her screens tap, and only the setup changes the shelf, her purse or the rounding.
 claim never uses shop.Shop.tap except [HerScreen]
 claim never uses shop.Shop.stock except [SetupScreen]
 claim never uses shop.Shop.change_prices except [SetupScreen]
 claim never uses shop.Shop.change_purse except [SetupScreen]
+claim never uses shop.Shop.set_rounding except [SetupScreen]
 
 // Only the cashier's form says what's different today.
 claim never uses shop.Shop.correct except [CashierForm]
@@ -41,6 +42,7 @@ claim never uses Storage.set except [
   trip.stock,
   trip.change_prices,
   trip.change_purse,
+  trip.set_rounding,
   her_words.set_greeting,
   her_words.set_spoken,
 ]

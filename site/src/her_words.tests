@@ -1,5 +1,5 @@
 import test_tabs { css, open_tab }
-import ./helpers { load, move_on, open_setup, priced, saved_trip, shopping_for }
+import ./helpers { load, move_on, open_setup, priced, rounding, saved_trip, shopping_for }
 
 type FakeVoice {}
 
@@ -79,6 +79,17 @@ test "her request is written and spoken at today's price" {
   expect Voice.say.calls.map(call => call.args.words) == [
     "I would like to buy 2 Milk, please. It comes to $1.98. I am giving you $2.00. "
       + "My change is $0.02. Thank you.",
+  ]
+}
+
+test "it says the amount in cash too, where that's rounded" {
+  tab = shopping_for(["Apple", "Juice", "Chips"])
+  tab.store(:local, "picture-basket-words", `{"is_spoken":true}`)
+  load(tab, rounding(saved_trip(tab)))
+  for label in ["Go and pay", "Say it for me"] { move_on(tab, label) }
+  expect Voice.say.calls.map(call => call.args.words) == [
+    "I would like to buy 1 Apple, 1 Juice, 1 Chips, please. It comes to $2.84, or $2.85 in cash. "
+      + "I am giving you $3.00. My change is $0.15. Thank you.",
   ]
 }
 

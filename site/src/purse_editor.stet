@@ -1,4 +1,4 @@
-// Where a grown-up counts the coins in her purse.
+// Where a grown-up counts the coins in her purse, and says whether the store rounds cash.
 import icons { Icon }
 import widgets/dialog
 import ./coins { Coin, Coins }
@@ -15,6 +15,15 @@ pub view PurseEditor() {
   }
   if trip.now.purse.uncounted_change > 0 { <ChangeQuestion/> }
   if not trip.is_practice { <Counts/> }
+  <label>
+    <input
+      type="checkbox"
+      role="switch"
+      checked={trip.now.rounds_cash}
+      on.change={trip.set_rounding(checked)}
+    />
+    "The store rounds cash to {trip.currency.face(5)}"
+  </label>
 }
 
 view Counts() {

@@ -13,8 +13,10 @@ fn sums(payment: Payment) -> List<Text> {
   }
 
   currency = trip.currency
+  cash = trip.now.cash_total()
+  in_cash = if cash == trip.total { "" } else { ", or {currency.write(cash)} in cash" }
   [
-    "It comes to {currency.write(trip.total)}.",
+    "It comes to {currency.write(trip.total)}{in_cash}.",
     "I am giving you {currency.write(worth(payment.coins))}.",
     if payment.change == 0 {
       "I need no change."

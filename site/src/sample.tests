@@ -98,7 +98,7 @@ test "a purse that was saved before there was practice money is real" {
   expect tab.is_visible("I am giving you $1.00.") and not tab.is_visible("Practice money")
 }
 
-test "an older save opens with nothing changed today, and no price to check" {
+test "an older save opens with nothing changed today, no price to check, and no rounding" {
   tab = open_tab("/")
   tab.store(:unsent, "picture-basket", older_save())
   tab.reload()
@@ -106,6 +106,7 @@ test "an older save opens with nothing changed today, and no price to check" {
   expect figures(tab)[0] == "$0.99" and tab.count(css(".price-mark, .cross")) == 0
   open_setup(tab)
   expect tab.count(css(".today, .price-check")) == 0
+  expect not tab.is_checked("The store rounds cash to 5¢")
 }
 
 // Any money that's on her screen says that it's for practice, and the cashier isn't promised any.

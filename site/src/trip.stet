@@ -109,6 +109,13 @@ pub fn change_prices(change: PriceChange) {
   @saved.set(next)
 }
 
+// The switch means the same whatever the trip, so it's taken even in a tab that's out of date.
+pub fn set_rounding(is_on: Bool) {
+  var next = newest()
+  next.set_rounding(is_on)
+  @saved.set(next)
+}
+
 // Changes start from this, since the slot's own `change` would start from the sample's coins.
 fn newest() -> Shop {
   @saved.read_again()
