@@ -2,8 +2,8 @@ import json
 import random
 import test_tabs { BrowserTab, css, wait }
 import ./helpers {
-  expect_whole_purse, faces, figures, is_inside, load, move_on, open_setup, saved_trip, screens,
-  shopping_for, window_of,
+  counted_sample, expect_whole_purse, faces, figures, is_inside, load, move_on, open_setup,
+  rounding, saved_trip, screens, shopping_for, window_of,
 }
 import ./item { Item, Price, Symbol, max_name_length }
 import ./piles { Count, Pile, count_all }
@@ -314,6 +314,24 @@ test "on any screen, paying and being done need no scrolling, whatever she buys 
   tab.store(:local, "picture-basket-words", `{"is_spoken":true,"greeting":` + long_greeting + "}")
   load(tab, trips[1])
   pay_in_sight(tab, width, height)
+}
+
+test "on any screen, a request that gives the amount in cash is still wholly in sight" {
+  set_time_limit(240s)
+  (width, height) = (screens + [(375, 667)])[each(0..=screens.size)]
+  tab = shopping_for([])
+  tab.resize(width, height)
+  var usual = counted_sample()
+  for tap in [Tap.add(0), :add(2), :add(4), :go_to_pay] { usual.tap(tap) }
+  load(tab, rounding(usual))
+  pay_in_sight(tab, width, height)
+
+  // "Say it for me" takes some of the request's room.
+  tab.store(:local, "picture-basket-words", `{"is_spoken":true}`)
+  for at_counter in [usual, buying([widest_name; 3], 1408, :dollars, (2000, 20))] {
+    load(tab, rounding(at_counter))
+    pay_in_sight(tab, width, height)
+  }
 }
 
 test "on a small phone she sees her coins, then her request, with a button each way" {
