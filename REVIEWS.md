@@ -34,3 +34,50 @@ All of it was on the built page in Chromium, by touch or with a mouse.
 - **The largest input:** with 99 of every coin and note, "Go and pay" took 3.7 seconds for a basket of £3,848.
 
 Nobody listened to the voice, and no other browser was tried.
+
+## 2027-01-08, of edab4d9
+
+A second review, which looked where the first didn't. Three bugs, all in what's drawn. None was found in the sums or the basket.
+
+### Bugs
+
+**1. A refused count leaves an error message over her "Go and pay".**
+
+- **Input:** a real purse, at 390 × 844. In the setup, type 120 for the 1¢ coins and press Enter. The count goes back to what it was. Leave it so, press "Back to shopping", and tap Apple.
+- **The right answer:** her usual screen. The message was for the grown-up, and README.md says that the page has no toasts, and that she can see how to go on.
+- **What it did:** a black bar, "Number of 1¢ coins: This isn't valid. Dismiss", followed her out of the setup. It hid all of "Go and pay", and a tap on the middle of that button did nothing. It was still there after two minutes. On the paying screen it hides over 80% of "Back" and "Next", and at 568 × 320 most of Comic and Ball. "Dismiss" removes it, as does changing that count. Where the browser blocks storage, "Your changes couldn't be saved on this device" hides "Go and pay" in the same way.
+
+**2. With large text on a phone, the cashier can't read the price in the form.**
+
+- **Input:** the browser's font size at 24 pixels, at 390 × 844. Tap Juice, and open the cashier's form from "Help".
+- **The right answer:** a field that shows 1.25, since the cashier is there to check that price and correct it.
+- **What it did:** the field is a sliver that shows no digit, and the "Sold out" switch overlaps "each". It's the same at the usual font size in a window 260 pixels wide, which is that phone zoomed to 150%. With a 20-pixel font at 360 × 640, it reads "1.". In all three, "Set up" also runs off the right edge.
+
+**3. In high-contrast mode, the bar neither fills nor overflows.**
+
+- **Input:** forced colors, as with Windows' contrast themes (emulated here). Tap Apple, Juice and Comic, for $4.35 of her $4.00.
+- **The right answer:** a full bar that spills. SPEC.md says "As she taps things, a bar fills".
+- **What it did:** it drew an empty outline with three small pictures in it, and no spill. The figures and the put-back cards were right. Nothing marks which step she's at, and in the setup, seven of a thing's eight colors are blank buttons.
+
+### For the owner to decide
+
+Each of these was seen on the page. The first review's five are still open.
+
+1. **Typing one $5 bill can count ten.** A tap in the middle of a count of 0 puts the caret before the 0, so typing 1 makes 10, and she has $50 more in place of $5. The field and the total do show it. Should typing replace the count?
+2. **Some ways of tapping never get through.** While another finger rests on the screen, taps on the shelf add nothing. And if she taps about twice a second from "Go and pay" onward, every tap is ignored: twenty on "Next" did nothing. That's README.md's pause of 0.6 seconds, but nothing shows her that she has to stop.
+3. **An open editor undoes a newer price, with no warning.** "Change Juice" is open in one window while another saves Juice at $1.60. Saving a new color in the first puts it back to $1.25. The cashier's form asks to be checked again when it has missed a change. Should this?
+4. **A weak signal can keep the page from opening, if its address ends in index.html.** With a server that never answers, it hadn't opened after 45 seconds, and with one that fails, it showed the server's error. At the folder's own address it opens in both cases, in about 3 seconds at most. With connections refused, both addresses work.
+5. **A cheap thing can leave the bar looking empty.** With $40 and a Lollipop, at 390 × 844, no piece can be seen. Should a piece have a least width, as the spill does?
+6. **The greeting loses its line breaks.** "Call Mum 555 0100", with "12 Elm St" on the next line, is shown to the cashier as "555 0100 12 Elm St".
+
+### What was tried
+
+All of it was on the released page in Chromium. Beyond the above, these behaved well:
+
+- **Keyboard:** a whole trip, where the focus goes at each step, a held Enter, and Escape from the note and the form.
+- **Upgrades:** the builds of 343d10b and 7643ba4, each replaced by this one after "I paid". The receipt and "Not paid yet" survived, a tab still on the old build didn't overwrite the save, and the new build then opened offline.
+- **Hosting:** in a subfolder, over plain HTTP, and offline with a query in the address. The browser's Back button, after another window had paid, showed the newer trip.
+- **The setup:** a count typed just before "Back to shopping", "+" or freezing the tab, a canceled change of currency, and a greeting typed with an input method and edited in the middle. Also its look at 320 × 548 and 568 × 320, with long names.
+- **Her screens:** presses of up to 1.5 seconds, "More" to the end of a long request at fractional pixel ratios, and the words sent to the browser's voice. In four windows below README.md's smallest, a basket of three things still had all of its put-back cards.
+
+The random trips weren't repeated. No real phone, screen reader or other browser was tried, and nobody listened to the voice.
