@@ -1,7 +1,7 @@
 import test_tabs { BoundingBox, BrowserTab, css, open_tab, wait }
 import ./helpers {
-  counted_sample, figures, is_inside, load, marked, move_on, open_setup, priced, saved_trip,
-  screens, shopping_for, sold_out, window_of,
+  counted_sample, figures, is_inside, load, marked, move_on, open_setup, priced, rounding, saved_trip,
+  screens, shopping_for, sold_out, window_of, with_coins,
 }
 import ./item { Item, Symbol, max_name_length }
 import ./purse { Purse }
@@ -46,6 +46,13 @@ test "a full bar doesn't spill, and one more thing does, but stays in the basket
   expect figures(tab) == ["$4.60", "$0.60 too much", "$4.00"] and width(tab, ".spill") == "75%"
   wait(1h)
   expect tab.count(css(".basket button")) == 3
+}
+
+test "a bar that spills only in cash is full too" {
+  tab = shopping_for([])
+  load(tab, rounding(priced(with_coins([(1, 4)]), 0, 3)))
+  tab.click("Add Apple")
+  expect width(tab, "#fill-0") == "100%" and width(tab, ".spill") == "100%"
 }
 
 test "each piece of the bar has its thing's picture, if there's room for all of it" {
@@ -173,6 +180,13 @@ test "no picture moves for empty places, long names or large amounts" {
   }
 }
 
+// The cards' heading covers no button, and isn't clipped away, or it couldn't be clicked.
+fn expect_heading(tab: BrowserTab, words: Str) {
+  heading = tab.bounding_box(css("h2", text: words))
+  expect not tab.bounding_boxes(css("button")).any(button => button.overlaps(heading))
+  tab.click(css(".put-back h2"))
+}
+
 test "no picture moves for today's changes, and her corner says what's wrong without scrolling" {
   set_time_limit(240s)
   (width, height) = screens[each(0..screens.size)]
@@ -192,10 +206,22 @@ test "no picture moves for today's changes, and her corner says what's wrong wit
     expect is_inside(part, window_of(width, height))
   }
 
-  // The heading covers no button, and isn't clipped away, or it couldn't be clicked.
-  heading = tab.bounding_box(css("h2", text: "Sold out. I can put back…"))
-  expect not tab.bounding_boxes(css("button")).any(button => button.overlaps(heading))
-  tab.click(css(".put-back h2"))
+  expect_heading(tab, "Sold out. I can put back…")
+}
+
+test "no picture moves when it's too much in cash, and she can see the spill, the reason and the card" {
+  set_time_limit(240s)
+  (across, down) = screens[each(0..screens.size)]
+  tab = open_tab("/")
+  tab.resize(across, down)
+  homes = find_homes(tab)
+  load(tab, rounding(with_coins([(25, 3), (10, 2), (1, 4)])))
+  tab.click("Add Chips")
+  expect width(tab, ".spill") == "15%"
+  expect_all_at_home(tab, homes)
+  expect is_inside(tab.bounding_box("Put back 1 Chips"), window_of(across, down))
+  expect is_inside(tab.bounding_box(css(".put-back h2")), window_of(across, down))
+  expect_heading(tab, "Too much in cash. I can put back…")
 }
 
 test "no picture moves when practice ends, and her basket keeps what's in it" {

@@ -1,6 +1,7 @@
 import json
 import test_tabs { BoundingBox, BrowserTab, css, open_tab, wait }
 import ./item { Price }
+import ./piles { Count }
 import ./purse { Purse }
 import ./sample
 import ./shelf { Correction }
@@ -38,6 +39,13 @@ pub fn counted_sample() -> Shop {
   var shop = sample.shop()
   shop.change_purse(:end_practice)
   for pile in sample.shop().purse.coins { shop.change_purse(:count(pile.value, pile.count)) }
+  shop
+}
+
+// The sample shop, with a real purse that has so many of each of these coins.
+pub fn with_coins(coins: [(Int, Count)]) -> Shop {
+  var shop = sample.shop_without_money()
+  for (value, count) in coins { shop.change_purse(:count(value, count)) }
   shop
 }
 

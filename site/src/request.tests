@@ -1,9 +1,10 @@
 // Paying in a store that rounds cash, from the switch to the request.
 import test_tabs { BrowserTab, css, open_tab }
 import ./helpers {
-  counted_sample, enter_price, faces, figures, load, move_on, open_setup, rounding, saved_trip,
-  shopping_for,
+  card_labels, counted_sample, enter_price, faces, figures, load, move_on, open_setup, rounding,
+  saved_trip, shopping_for, sold_out, with_coins,
 }
+import ./piles { Count }
 
 with test_tabs
 
@@ -157,4 +158,97 @@ test "flipping it in a tab that missed her paying doesn't undo that" {
   load(tab, elsewhere, is_heard: false)
   tab.click(switch)
   expect saved_trip(tab) == rounding(elsewhere)
+}
+
+const ninety_nine_cents: List<(Int, Count)> = [(25, 3), (10, 2), (1, 4)]
+const four_pennies: List<(Int, Count)> = [(1, 4)]
+const four_dollars: List<(Int, Count)> = [(100, 4)]
+
+// $1.95, and so many pennies.
+fn nearly_two_dollars(pennies: Count) -> List<(Int, Count)> {
+  [(100, 1), (25, 2), (10, 3), (5, 3), (1, pennies)]
+}
+
+fn carrying(coins: [(Int, Count)], names: [Str], is_rounded: Bool = true) -> BrowserTab {
+  tab = open_tab("/")
+  load(tab, if is_rounded { rounding(with_coins(coins)) } else { with_coins(coins) })
+  for name in names { tab.click("Add {name}") }
+  tab
+}
+
+fn heading(tab: BrowserTab) -> Text { tab.texts(css(".put-back h2")).join(" ") }
+
+const too_much_in_cash = "Too much in cash. I can put back…"
+
+test "with 99¢, chips are too much only where the till would ask for a dollar" {
+  set_time_limit(120s)
+  tab = carrying(ninety_nine_cents, ["Chips"])
+  expect figures(tab) == ["$1.00", "$0.01 too much", "$0.99"] and not tab.is_visible("Go and pay")
+  expect heading(tab) == too_much_in_cash and card_labels(tab) == ["Put back 1 Chips"]
+
+  flip(tab)
+  expect figures(tab) == ["$0.99", "$0.00 left", "$0.99"]
+  move_on(tab, "Go and pay")
+  expect counter(tab) == ("25¢ 25¢ 25¢ 10¢ 10¢ 1¢ 1¢ 1¢ 1¢", no_change)
+  expect written(tab) == "It comes to $0.99. I am giving you $0.99. I need no change."
+}
+
+test "no card leaves her a basket that the till would round up past her money" {
+  set_time_limit(120s)
+  tab = carrying(nearly_two_dollars(4), ["Chips", "Chips", "Lollipop"])
+  expect figures(tab) == ["$2.23", "$0.24 too much", "$1.99"]
+  expect heading(tab) == "Too much. I can put back…" and card_labels(tab) == ["Put back 1 Chips"]
+  for label in ["Put back 1 Chips", "Go and pay"] { move_on(tab, label) }
+  expect tab.is_visible("It comes to $1.24, or $1.25 in cash.")
+  expect counter(tab) == ("$1 25¢", no_change)
+}
+
+test "the bar has the total in cash only where nothing else is too much" {
+  set_time_limit(120s)
+  (coins, price, shown, outcome) = each(
+    (nearly_two_dollars(3), "1.97", "$1.97, $0.01 left, $1.98", "I give $1.95"),
+    (nearly_two_dollars(3), "1.98", "$2.00, $0.02 too much, $1.98", too_much_in_cash),
+    (four_pennies, "0.02", "$0.02, $0.02 left, $0.04", "I give $0.02"),
+    (four_pennies, "0.03", "$0.05, $0.01 too much, $0.04", too_much_in_cash),
+    (four_dollars, "4.01", "$4.01, $0.01 too much, $4.00", "Too much. I can put back…"),
+  )
+
+  tab = carrying(coins, ["Comic"])
+  enter_price(tab, "Comic", price)
+  expect figures(tab).join(", ") == shown
+  if tab.is_visible("Go and pay") { move_on(tab, "Go and pay") }
+  expect tab.texts(css(".give h2, .put-back h2")) == [outcome]
+}
+
+test "if the rest is too much in cash, a card has more than what's sold out" {
+  tab = carrying(ninety_nine_cents, ["Chips", "Apple"])
+  load(tab, sold_out(saved_trip(tab), 0))
+  expect card_labels(tab) == ["Put back 1 Apple and 1 Chips"]
+  expect figures(tab)[1] == "$0.01 too much" and heading(tab) == "Sold out. I can put back…"
+}
+
+test "however she'd come to pay for what's too much in cash, she's choosing instead" {
+  set_time_limit(120s)
+  tab = carrying(nearly_two_dollars(3), ["Chips", "Chips"], is_rounded: false)
+  move_on(tab, "Go and pay")
+  match each("the switch", "not paid yet", "an older save") {
+    "the switch" => flip(tab)
+    "not paid yet" => {
+      move_on(tab, "I paid")
+      flip(tab)
+      move_on(tab, "Not paid yet")
+    }
+    else => {
+      paying = tab.stored(:unsent, "picture-basket") else panic("her trip has been saved")
+      older = paying.replace(`"rounds_cash":false`, `"rounds_cash":true`)
+      tab.store(:unsent, "picture-basket", older, is_heard: false)
+      tab.reload()
+    }
+  }
+
+  expect tab.texts(css("[aria-current]")) == ["Choose"] and tab.texts(css(".tile .count")) == ["2"]
+  expect figures(tab) == ["$2.00", "$0.02 too much", "$1.98"]
+  expect card_labels(tab) == ["Put back 1 Chips"]
+  for label in ["Put back 1 Chips", "Go and pay"] { move_on(tab, label) }
+  expect counter(tab) == ("$1", no_change)
 }
