@@ -1,7 +1,7 @@
 import test_tabs { BoundingBox, BrowserTab, css, open_tab, wait }
 import ./helpers {
-  counted_sample, figures, is_inside, load, marked, move_on, open_setup, priced, rounding, saved_trip,
-  screens, shopping_for, sold_out, window_of, with_coins,
+  counted_sample, figures, is_inside, load, marked, move_on, open_setup, priced, rounding,
+  saved_trip, screens, shopping_for, sold_out, window_of, with_coins,
 }
 import ./item { Item, Symbol, max_name_length }
 import ./purse { Purse }

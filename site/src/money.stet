@@ -37,21 +37,22 @@ pub fn Currency.coin_name(self, value: Value) -> Text {
   "{@face(value)} {kind}"
 }
 
+// What `round_to_five` means, for claims.
+pub spec fn rounded_by_last_digit(total: Int) -> Int {
+  if total <= 2 { return total }
+  match total % 10 {
+    1 | 6 => total - 1
+    2 | 7 => total - 2
+    3 | 8 => total + 2
+    4 | 9 => total + 1
+    else => total
+  }
+}
+
 // A cash total as a till rounds it, to the nearest 5. It never makes a basket free.
 pub fn round_to_five(total: Int) -> Int {
   require total >= 0
-  claim result
-    == if total <= 2 {
-      total
-    } else {
-      match total % 10 {
-        1 | 6 => total - 1
-        2 | 7 => total - 2
-        3 | 8 => total + 2
-        4 | 9 => total + 1
-        else => total
-      }
-    }
+  claim result == rounded_by_last_digit(total)
 
   if total <= 2 { total } else { (total + 2) / 5 * 5 }
 }

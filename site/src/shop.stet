@@ -2,7 +2,7 @@
 // what the cashier says.
 import json { Json }
 import ./item { Item }
-import ./money { Currency, round_to_five }
+import ./money { Currency, round_to_five, rounded_by_last_digit }
 import ./paying { Payment }
 import ./piles { Count, Pile, is_part_of, splits_into, sum_of, worth }
 import ./purse { Purse }
@@ -57,7 +57,17 @@ pub fn Shop.new(take shelf: Shelf, take purse: Purse) -> Shop {
 
 spec fn Shop.chosen(self, at: Int) -> Int { @shelf.places[at].chosen }
 
+// What the store wants for a basket of this total. It has no idea what's in her purse.
+spec fn Shop.till_asks(self, total: Int) -> Int {
+  if @rounds_cash { rounded_by_last_digit(total) } else { total }
+}
+
 pub fn Shop.ways_to_put_back(self) -> List<List<Pile>> {
+  // No card leaves her short at the till.
+  claim every way in result {
+    @till_asks(sum_of(@shelf.basket()) - sum_of(way)) <= sum_of(@purse.coins)
+  }
+
   claim every way in result { is_just_enough(way, @shelf.basket(), @purse.money()) }
   claim result.is_empty() == (@shelf.total() <= @purse.money() and not @shelf.has_sold_out())
   claim every way in result { result.count(other => other == way) == 1 }
@@ -112,6 +122,9 @@ pub fn Shop.payment(self) -> Payment? {
       and payment.change >= 0
       and worth(payment.coins) == @cash_total() + payment.change
   }
+
+  // She's never shown coins that the till would turn down.
+  claim if result is some(payment) { sum_of(payment.coins) >= @till_asks(sum_of(@shelf.basket())) }
 
   if not (0 < @shelf.total() <= @purse.money()) or @shelf.has_sold_out() { return none }
   paying.pay(@purse.coins, @cash_total())
