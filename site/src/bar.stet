@@ -4,8 +4,8 @@ import ./picture { Picture }
 import ./piles { Pile, worth }
 import ./trip
 
-// How much of the tube an amount fills. The scale depends only on her money, so it stays the same
-// while she chooses.
+// How much of the tube an amount fills. The scale is her money, so it stays the same while she
+// chooses.
 fn percent_of_tube(amount: Int, money: Int) -> F64 {
   if amount == 0 { 0.0 } else if amount >= money { 100.0 } else { F64(amount * 100) / F64(money) }
 }
@@ -24,15 +24,17 @@ fn percent_of_spill(total: Int, money: Int) -> F64 {
 }
 
 pub view Bar() {
-  live is_over = trip.total > trip.money
-  live difference = trip.currency.write((trip.money - trip.total).abs())
-  live verdict = if @is_over { "{@difference} too much" } else { "{@difference} left" }
+  live difference = trip.currency.write((trip.money - trip.bar_total).abs())
+  live verdict = if trip.is_too_much { "{@difference} too much" } else { "{@difference} left" }
 
-  <section class="bar" class.over={@is_over} aria-label="My money">
+  // A tube that spills is full, even if it's only the rounding that doesn't fit.
+  live capacity = if trip.is_too_much { min(trip.money, trip.total) } else { trip.money }
+
+  <section class="bar" class.over={trip.is_too_much} aria-label="My money">
     <p class="figures">
       <span class="total">
         <Icon name={icons.shopping_basket}/><span class="sr-only">"My basket costs "</span>
-        <b>{trip.currency.write(trip.total)}</b>
+        <b>{trip.currency.write(trip.bar_total)}</b>
       </span>
       <span class="verdict" role="status">{@verdict}</span>
       <span class="money">
@@ -44,7 +46,7 @@ pub view Bar() {
       basket = trip.now.shelf.basket()
       for at, place in trip.places key at {
         item = place.item else continue
-        percent = percent_of_piece(basket, at, trip.money)
+        percent = percent_of_piece(basket, at, @capacity)
         <div id="fill-{at}" style.width="{percent}%" style.background-color={item.tint.color}>
           if percent > 0.0 {
             <span class="disc"><Picture symbol={item.symbol} tint={item.tint}/></span>
@@ -52,7 +54,7 @@ pub view Bar() {
         </div>
       }
     </div>
-    <div class="spill" style.width="{percent_of_spill(trip.total, trip.money)}%"></div>
+    <div class="spill" style.width="{percent_of_spill(trip.bar_total, trip.money)}%"></div>
   </section>
 }
 

@@ -11,7 +11,7 @@ pub view ChooseScreen() {
     <div class="shelf"><ShelfView/></div>
     <BasketView/>
     <div class="next" tabindex="-1">
-      if trip.total > trip.money or trip.has_sold_out { <PutBackChoices/> } else { <MyPurse/> }
+      if trip.is_too_much or trip.has_sold_out { <PutBackChoices/> } else { <MyPurse/> }
     </div>
   </div>
 }

@@ -76,8 +76,8 @@ h2 { margin: 0; color: var(--amber); font-size: clamp(0.95rem, 2.8vmin, 1.35rem)
 @media (max-height: 30rem) {
   h2 { position: absolute; clip-path: inset(50%) }
 
-  /* Nothing else says "Sold out", so that heading becomes a tab on the corner's top edge. */
-  h2.sold-out {
+  /* Nothing else says "Sold out" or "in cash", so such a heading becomes a tab on the corner's top edge. */
+  h2.telling {
     bottom: calc(100% - 3px);
     padding-inline: 0.6em;
     border-radius: 0.6em 0.6em 0 0;

@@ -1,8 +1,8 @@
 // Paying in a store that rounds cash, from the switch to the request.
 import test_tabs { BrowserTab, css, open_tab }
 import ./helpers {
-  card_labels, counted_sample, enter_price, faces, figures, load, move_on, open_setup, rounding,
-  saved_trip, shopping_for, sold_out, with_coins,
+  card_labels, enter_price, faces, figures, load, move_on, open_setup, rounding, saved_trip,
+  shopping_for, sold_out, with_coins,
 }
 import ./piles { Count }
 
@@ -81,17 +81,6 @@ test "today's price is rounded when she pays, and asked about as the cashier gav
   open_setup(tab, button: "Check prices")
   expect tab.texts(css(".price-check p")) == ["Lollipop cost ${price}, not $0.25."]
   expect tab.is_checked(switch)
-}
-
-test "she can still spend her last cent, though the till would round it up" {
-  var poorer = rounding(counted_sample())
-  for (value, count) in [(1, 4), (100, 0)] { poorer.change_purse(:count(value, count)) }
-  tab = shopping_for([])
-  load(tab, poorer)
-  tab.click("Add Chips")
-  expect figures(tab) == ["$0.99", "$0.00 left", "$0.99"]
-  move_on(tab, "Go and pay")
-  expect written(tab) == "It comes to $0.99. I am giving you $0.99. I need no change."
 }
 
 test "if it's flipped while she's paying, she's shown the new coins" {

@@ -74,6 +74,11 @@ pub fn Shelf.basket(self) -> List<Pile> {
 pub fn Shelf.total(self) -> Int {
   claim result == sum_of(@basket())
 
+  // Nothing is free, unless it's sold out.
+  claim every place in @places {
+    if result == 0 and place.chosen > 0 { place.today.is_sold_out }
+  }
+
   worth(@basket())
 }
 
@@ -176,6 +181,17 @@ pub fn Shelf.put_back(edit self, way: [Pile]) {
 }
 
 pub fn Shelf.empty_basket(edit self) {
+  claim every at, place in old @places {
+    @places[at] == Place {
+      item: place.item,
+      price_to_check: if place.today.price is none {
+        place.price_to_check
+      } else {
+        place.today.price
+      },
+    }
+  }
+
   for edit place in @places {
     if place.today.price is some(price) { place.price_to_check = price }
     place.today = Today {}

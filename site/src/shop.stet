@@ -62,71 +62,104 @@ spec fn Shop.till_asks(self, total: Int) -> Int {
   if @rounds_cash { rounded_by_last_digit(total) } else { total }
 }
 
+// A total is too much if either it or what the till asks for it is more than this purse has.
+spec fn Shop.can_afford(self, total: Int, purse: Purse) -> Bool {
+  total <= sum_of(purse.coins) and @till_asks(total) <= sum_of(purse.coins)
+}
+
+// Nothing has to go back: her basket isn't too much for this purse, and none of it is sold out.
+spec fn Shop.can_keep_all(self, purse: Purse) -> Bool {
+  @can_afford(sum_of(@shelf.basket()), purse) and not @shelf.has_sold_out()
+}
+
+// The largest exact total that isn't too much. With 99 cents that's 97, if the store rounds cash.
+fn Shop.budget(self) -> Int {
+  claim result >= 0
+  claim every total: Int {
+    if total >= 0 { (total <= result) == @can_afford(total, @purse) }
+  }
+
+  money = @purse.money()
+  if @rounds_cash and round_to_five(money) > money { money / 5 * 5 + 2 } else { money }
+}
+
+pub fn Shop.is_too_much(self) -> Bool {
+  claim result == not @can_afford(sum_of(@shelf.basket()), @purse)
+
+  @shelf.total() > @budget()
+}
+
+// The total that her bar sets against her money. It's exact, unless only the cash total is too
+// much.
+pub fn Shop.bar_total(self) -> Int {
+  spec exact = sum_of(@shelf.basket())
+  claim result
+    == if exact <= sum_of(@purse.coins) < @till_asks(exact) { @till_asks(exact) } else { exact }
+
+  // So the bar spills just when her basket is too much.
+  claim (result > sum_of(@purse.coins)) == @is_too_much()
+
+  if @is_too_much() and @shelf.total() <= @purse.money() { @cash_total() } else { @shelf.total() }
+}
+
 pub fn Shop.ways_to_put_back(self) -> List<List<Pile>> {
   // No card leaves her short at the till.
   claim every way in result {
     @till_asks(sum_of(@shelf.basket()) - sum_of(way)) <= sum_of(@purse.coins)
   }
 
-  claim every way in result { is_just_enough(way, @shelf.basket(), @purse.money()) }
-  claim result.is_empty() == (@shelf.total() <= @purse.money() and not @shelf.has_sold_out())
+  claim every way in result { is_just_enough(way, @shelf.basket(), @budget()) }
+  claim result.is_empty() == @can_keep_all(@purse)
   claim every way in result { result.count(other => other == way) == 1 }
-  claim if @shelf.total() > @purse.money() or @shelf.has_sold_out() {
+  claim if not @can_keep_all(@purse) {
     every at in 0..place_count {
-      any way in result {
-        keeps_if_affordable(way, @shelf.basket(), @purse.money(), at)
-      }
+      any way in result { keeps_if_affordable(way, @shelf.basket(), @budget(), at) }
     }
   }
 
-  // Every card has all that's sold out. If the rest is within her money, that's the only card.
+  // Every card has all that's sold out. If the rest isn't too much, that's the only card.
   claim every way in result {
     every at, place in @shelf.places {
       if place.today.is_sold_out {
         way[at].count == place.chosen
-      } else if @shelf.total() <= @purse.money() {
+      } else if not @is_too_much() {
         way[at].count == 0
       }
     }
   }
 
-  putting_back.ways(@shelf.basket(), @purse.money())
+  putting_back.ways(@shelf.basket(), @budget())
 }
 
-// What she pays for her basket. She chooses by its exact total, and any basket that's within her
-// money can be paid for, so a total isn't rounded up to more than she has.
+// What she pays for her basket.
 pub fn Shop.cash_total(self) -> Int {
-  claim result
-    == if @rounds_cash and round_to_five(@shelf.total()) <= @purse.money() {
-      round_to_five(@shelf.total())
-    } else {
-      @shelf.total()
-    }
+  claim result == @till_asks(sum_of(@shelf.basket()))
 
   // However many things she has, rounding moves the total by 2 cents at most, and never makes it
-  // free or more than she can pay.
+  // free.
   claim -2 <= result - sum_of(@shelf.basket()) <= 2
-  claim if 0 < sum_of(@shelf.basket()) <= sum_of(@purse.coins) {
-    0 < result <= sum_of(@purse.coins)
-  }
+  claim if sum_of(@shelf.basket()) > 0 { result > 0 }
 
-  if not @rounds_cash { return @shelf.total() }
-  rounded = round_to_five(@shelf.total())
-  if rounded <= @purse.money() { rounded } else { @shelf.total() }
+  if @rounds_cash { round_to_five(@shelf.total()) } else { @shelf.total() }
 }
 
 pub fn Shop.payment(self) -> Payment? {
-  claim (result is not none) == (0 < @shelf.total() <= @purse.money() and not @shelf.has_sold_out())
+  claim (result is not none) == (@shelf.total() > 0 and @can_keep_all(@purse))
   claim if result is some(payment) {
     is_part_of(payment.coins, @purse.coins)
       and payment.change >= 0
       and worth(payment.coins) == @cash_total() + payment.change
   }
 
+  // Once nothing has to go back, she can pay, unless her basket is empty.
+  claim if result is none and @can_keep_all(@purse) {
+    every place in @shelf.places { place.chosen == 0 }
+  }
+
   // She's never shown coins that the till would turn down.
   claim if result is some(payment) { sum_of(payment.coins) >= @till_asks(sum_of(@shelf.basket())) }
 
-  if not (0 < @shelf.total() <= @purse.money()) or @shelf.has_sold_out() { return none }
+  if @shelf.total() == 0 or @is_too_much() or @shelf.has_sold_out() { return none }
   paying.pay(@purse.coins, @cash_total())
 }
 
@@ -146,11 +179,7 @@ spec fn Shop.chosen_after(self, tap: Tap, at: Int) -> Int {
 // She's at the counter only if there's something to pay for, none of it is sold out, and this purse
 // is enough.
 spec fn Shop.stage_with(self, purse: Purse) -> Stage {
-  if 0 < sum_of(@shelf.basket()) <= sum_of(purse.coins) and not @shelf.has_sold_out() {
-    :paying
-  } else {
-    :choosing
-  }
+  if sum_of(@shelf.basket()) > 0 and @can_keep_all(purse) { :paying } else { :choosing }
 }
 
 // Where a tap should take her. Only "I paid" writes a receipt, and no tap alters one.
@@ -207,16 +236,13 @@ pub fn Shop.tap(edit self, tap: Tap) {
   claim every at in 0..place_count { @chosen(at) == (old self).chosen_after(tap, at) }
 
   // She never gives something up, only to find that it's still too much, or still sold out.
-  claim if tap is :put_back(_) {
-    identical(self, old self)
-      or (sum_of(@shelf.basket()) <= sum_of(@purse.coins) and not @shelf.has_sold_out())
-  }
+  claim if tap is :put_back(_) { identical(self, old self) or @can_keep_all(@purse) }
 
   // And every way that she's offered does work.
   claim if tap is :put_back(way)
       and old @stage is :choosing
       and (old self).ways_to_put_back().has(way) {
-    sum_of(@shelf.basket()) <= sum_of(@purse.coins) and not @shelf.has_sold_out()
+    @can_keep_all(@purse)
   }
 
   // "I paid" takes out just the coins that she was shown, "Not paid yet" brings back the purse that
@@ -513,10 +539,19 @@ pub fn Shop.change_purse(edit self, change: PurseChange) {
 
 // Unlike a change to her purse, this doesn't settle a payment.
 pub fn Shop.set_rounding(edit self, is_on: Bool) {
-  claim identical(self, Shop { ..old self, rounds_cash: is_on })
-
-  // Whichever way it's flipped, she can pay if she could before.
-  claim (@payment() is none) == ((old self).payment() is none)
+  claim identical(self, Shop { ..old self, rounds_cash: is_on, stage: @stage })
+  claim @stage == if old @stage is :paying { @stage_with(@purse) } else { old @stage }
 
   @rounds_cash = is_on
+  if @stage is :paying { @pay_if_able() }
+}
+
+// A saved trip, as she finds it. An older page let her go to pay with too little for the till.
+pub fn Shop.resumed(take self) -> Shop {
+  claim identical(result, Shop { ..self, stage: result.stage })
+  claim result.stage == if @stage is :paying { @stage_with(@purse) } else { @stage }
+
+  var shop = self
+  if shop.stage is :paying { shop.pay_if_able() }
+  shop
 }

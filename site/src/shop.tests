@@ -1,4 +1,4 @@
-import ./helpers { counted_sample, priced, rounding, sold_out }
+import ./helpers { counted_sample, priced, rounding, sold_out, with_coins }
 import ./item { Price }
 import ./sample
 
@@ -140,13 +140,14 @@ test "it's the total that's rounded, and not each price" {
   expect given(shop) == exact and given(rounding(shop)) == rounded
 }
 
-test "a total that would round up to more than she has is paid as it is" {
-  (price, paid) = each((397, 395), (398, 398), (399, 399))
+test "a total that would round up to more than she has is too much" {
+  (price, paid) = each((397, some(395)), (398, none), (399, none))
   var shop = rounding(priced(after([:add(lollipop)]), lollipop, price))
   shop.change_purse(:count(1, 4))
-  expect given(shop) == (paid, 0) and shop.ways_to_put_back().is_empty()
+  expect given(shop) == paid.map(amount => (amount, 0))
+  expect shop.ways_to_put_back().is_empty() == (paid is not none)
   for tap in [Tap.go_to_pay, :hand_over] { shop.tap(tap) }
-  expect shop.purse.money() == 399 - paid
+  expect shop.purse.money() == 399 - (paid else 0)
 }
 
 test "a total that's over her money is too much, though it would round down to it" {
@@ -164,16 +165,50 @@ fn at_the_till(total: Int) -> Int {
   cash
 }
 
-test "at every price, her coins are those for the till's amount, and she chooses as she did" {
+test "at every price, she either has coins for the till's amount, or is offered a card" {
   var start = after([:add(lollipop)])
   start.change_purse(:count(1, each(0..=5)))
   money = start.purse.money()
   for price in 1..=money + 3 {
     exact = priced(start, lollipop, price)
-    cash = if price <= money and at_the_till(price) <= money { at_the_till(price) } else { price }
+    is_too_much = max(price, at_the_till(price)) > money
     expect exact.payment() == paying.pay(start.purse.coins, price)
-    expect rounding(exact).payment() == paying.pay(start.purse.coins, cash)
-    expect rounding(exact).ways_to_put_back() == exact.ways_to_put_back()
+    expect rounding(exact).payment()
+      == if is_too_much { none } else { paying.pay(start.purse.coins, at_the_till(price)) }
+    expect rounding(exact).ways_to_put_back().size == if is_too_much { 1 } else { 0 }
+  }
+}
+
+// Prices of a few cents often leave a total that's just at the edge.
+type Pennies = Int where 1 <= it <= 12
+
+test "where the store rounds cash, each card is enough, and has nothing that she could have kept" (
+  things: [(Pennies, Spot); 4],
+  money: Pennies,
+) {
+  var shop = rounding(with_coins([(1, money)]))
+  for at, (price, count) in things {
+    shop = priced(shop, at, price)
+    for _ in 0..count { shop.tap(:add(at)) }
+  }
+
+  total = shop.shelf.total()
+  ways = shop.ways_to_put_back()
+  expect ways.is_empty() == (max(total, at_the_till(total)) <= money)
+  for way in ways {
+    rest = total - worth(way)
+    expect max(rest, at_the_till(rest)) <= money
+    for pile in way.filter(it => it.count > 0) {
+      expect max(rest + pile.value, at_the_till(rest + pile.value)) > money
+    }
+  }
+
+  // If putting back one kind of thing is enough, that's offered alone.
+  for at, (price, count) in things {
+    rest = total - price * count
+    if not ways.is_empty() and max(rest, at_the_till(rest)) <= money {
+      expect ways.any(way => way[at].count == piles.count_all(way))
+    }
   }
 }
 

@@ -12,7 +12,7 @@ live saved = storage.slot("picture-basket", sample.shop(), area: :unsent)
 pub live is_unreadable = @saved.is_unreadable
 
 // The sample stands in for a save that can't be read, but its coins mustn't pass for hers.
-pub live now = @saved.found
+pub live now = @saved.found.map(it => it.resumed())
   else if @is_unreadable { sample.shop_without_money() } else { sample.shop() }
 
 pub live places = @now.shelf.places
@@ -22,6 +22,8 @@ pub live things = @now.shelf.chosen_things()
 pub live has_sold_out = @now.shelf.has_sold_out()
 pub live has_prices_to_check = @places.any(place => place.price_to_check is not none)
 pub live total = @now.shelf.total()
+pub live bar_total = @now.bar_total()
+pub live is_too_much = @now.is_too_much()
 pub live money = @now.purse.money()
 
 // A tab that's asleep doesn't hear of other tabs' changes, and mustn't wake up asking for old
