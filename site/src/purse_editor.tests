@@ -1,4 +1,4 @@
-import test_tabs { BrowserTab, css }
+import test_tabs { BrowserTab, css, open_tab, wait }
 import ./helpers { faces, figures, move_on, open_setup, shopping_for }
 
 with test_tabs
@@ -53,6 +53,47 @@ test "a grown-up who types over a count either changes it, or is told that it wa
   tab.click("Back to shopping")
   expect figures(tab)[2] == "${(meant else 3) + 1}.00"
   expect tab.is_visible("Dismiss") == (meant is none)
+}
+
+type Pointer = finger | mouse
+
+// Presses a field this far across it, where 0.5 is its middle.
+fn press_into(tab: BrowserTab, field: Str, pointer: Pointer, across: F64) {
+  box = tab.bounding_box(field)
+  (x, y) = (box.width * across, box.height / 2.0)
+  if pointer is :finger {
+    tab.finger_down(field, x, y)
+    tab.finger_up()
+  } else {
+    tab.point_at(field, x, y)
+    tab.pointer_down()
+    tab.pointer_up()
+  }
+}
+
+// Unlike `type`, this leaves what's in the field to the page.
+fn press_keys(tab: BrowserTab, keys: Str) {
+  for key in keys.chars { tab.press("{key}") }
+}
+
+test "after a tap or a click into a count, typing replaces it" {
+  set_time_limit(120s)
+  (pointer, across) = (each(Pointer.finger, :mouse), each(0.15, 0.5, 0.85))
+  bills = "Number of $5 bills"
+  tab = open_tab("/")
+  open_setup(tab)
+  tab.click("Count her real purse")
+  wait(1s)
+  for (typed, total) in [("1", "$5.00"), ("12", "$60.00")] {
+    press_into(tab, bills, pointer, across)
+    press_keys(tab, typed)
+    tab.press("enter")
+    expect tab.value(bills) == typed and tab.is_visible("She has {total}")
+  }
+
+  press_into(tab, bills, pointer, across)
+  tab.press("tab")
+  expect tab.value(bills) == "12" and tab.is_visible("She has $60.00")
 }
 
 test "the currency changes only after a yes, and her basket stays" {
