@@ -1,5 +1,6 @@
+import random
 import test_tabs { BrowserTab, css, open_tab, wait }
-import ./helpers { faces, figures, move_on, open_setup, shopping_for }
+import ./helpers { faces, figures, move_on, open_setup, saved_trip, shopping_for }
 
 with test_tabs
 
@@ -94,6 +95,38 @@ test "after a tap or a click into a count, typing replaces it" {
   press_into(tab, bills, pointer, across)
   tab.press("tab")
   expect tab.value(bills) == "12" and tab.is_visible("She has $60.00")
+}
+
+test "however a grown-up goes from count to count, each is just what was typed, or as it was" {
+  set_time_limit(240s)
+  var dice = random.new(u64(each(0..3)))
+  fields = ["Number of 1¢ coins", "Number of 5¢ coins"]
+  var counts = [5, 3], at = 0, is_ready = false
+  tab = shopping_for([])
+  open_setup(tab)
+  wait(1s)
+  for _ in 0..25 {
+    // After Enter, they may type on where they are.
+    if not is_ready or dice.below(3) > 0 {
+      at = dice.below(fields.size)
+      for _ in 0..=dice.below(2) {
+        press_into(
+          tab,
+          fields[at],
+          [Pointer.finger, :mouse][dice.below(2)],
+          0.15 + 0.7 * dice.float(),
+        )
+        wait([0s, 1s][dice.below(2)])
+      }
+    }
+
+    typed = ["", "{dice.below(10)}", "{dice.below(100)}", "{100 + dice.below(50)}"][dice.below(4)]
+    press_keys(tab, typed)
+    is_ready = dice.below(3) > 0
+    tab.press(if is_ready { "enter" } else { "tab" })
+    if typed.to_int() is some(number) and number <= 99 { counts[at] = number }
+    expect saved_trip(tab).purse.coins[..2].map(pile => Int(pile.count)) == counts.list()
+  }
 }
 
 test "the currency changes only after a yes, and her basket stays" {
