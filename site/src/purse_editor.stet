@@ -1,4 +1,5 @@
 // Where a grown-up counts the coins in her purse, and says whether the store rounds cash.
+import browser
 import icons { Icon }
 import widgets/dialog
 import ./coins { Coin, Coins }
@@ -53,10 +54,19 @@ action switch_currency(currency: Currency) {
 }
 
 view Counter(pile: Pile) {
+  var field: HTMLInputElement? = none
+
   live name = trip.currency.coin_name(pile.value)
 
   fn set_count(number: Int) {
     if Count.of(number) is some(count) { trip.change_purse(:count(pile.value, count)) }
+  }
+
+  // What's typed next then replaces the count, and doesn't join its digits.
+  fn select_count() {
+    input = @field else return
+    input.focus()
+    input.select()
   }
 
   <div class="counter" class.unused={pile.count == 0}>
@@ -75,6 +85,10 @@ view Counter(pile: Pile) {
         inputmode="numeric"
         aria-label="Number of {@name}s"
         value={some(pile.count)}
+        on.mount={@field = element}
+        // A finger sends this too. Left to itself, it would put a caret among the digits.
+        on.mousedown.prevent={select_count()}
+        on.keydown.enter={select_count()}
         on.change={set_count(value else 0)}
       />
       <button
