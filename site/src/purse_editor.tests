@@ -1,5 +1,5 @@
 import random
-import test_tabs { BrowserTab, css, open_tab, wait }
+import test_tabs { BrowserTab, css, open_tab, role, wait }
 import ./helpers { faces, figures, move_on, open_setup, saved_trip, shopping_for }
 
 with test_tabs
@@ -54,6 +54,23 @@ test "a grown-up who types over a count either changes it, or is told that it wa
   tab.click("Back to shopping")
   expect figures(tab)[2] == "${(meant else 3) + 1}.00"
   expect tab.is_visible("Dismiss") == (meant is none)
+}
+
+test "a refused count is explained beside it, and she never sees that" {
+  set_time_limit(120s)
+  pennies = "Number of 1¢ coins"
+  tab = shopping_for([])
+  tab.resize(390, 844)
+  open_setup(tab)
+  tab.type(pennies, each("120", "abc"))
+  if each(true, false) { tab.press("enter") }
+  expect tab.texts(css(".counter:first-child [role=alert]")) == ["Must be 0 to 99."]
+  expect tab.count(role(:alert)) == 1 and tab.is_visible("She has $4.00")
+
+  tab.click("Back to shopping")
+  expect tab.count(role(:alert)) == 0 and figures(tab)[2] == "$4.00"
+  for label in ["Add Apple", "Go and pay"] { tab.click(label) }
+  expect tab.is_visible("I give $0.60")
 }
 
 type Pointer = finger | mouse

@@ -1,0 +1,1 @@
+// What the page has to tell a grown-up.
