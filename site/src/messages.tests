@@ -1,5 +1,7 @@
-import test_tabs { BrowserTab, css }
-import ./helpers { is_inside, move_on, open_setup, screens, shopping_for, window_of }
+import test_tabs { BrowserTab, css, role, wait }
+import ./helpers {
+  is_inside, load, move_on, open_form, open_setup, saved_trip, screens, shopping_for, window_of,
+}
 
 with test_tabs
 
@@ -40,4 +42,54 @@ test "a failed save shows at once on any screen, and covers and moves nothing of
   open_setup(tab, button: "Not saved")
   explanation = css("[role=alert]", showing: "couldn't be saved on this device")
   expect is_inside(tab.bounding_box(explanation), window_of(width, height))
+}
+
+// Each way that we know for a message to come unasked, from the page or from Stet.
+type Mishap = refused_count | unsaved_count | unsaved_words | count_taken_away | price_taken_away
+
+fn cause(tab: BrowserTab, mishap: Mishap) {
+  var elsewhere = saved_trip(tab)
+  match mishap {
+    :refused_count | :unsaved_count => {
+      open_setup(tab)
+      tab.set_storage_full(mishap is :unsaved_count)
+      tab.type("Number of 1¢ coins", if mishap is :refused_count { "120" } else { "12" })
+      tab.press("enter")
+    }
+    :unsaved_words => {
+      open_setup(tab)
+      tab.set_storage_full(true)
+      tab.type("What the cashier reads first", "Hi.")
+    }
+    // Another tab removes a field while someone is typing in it.
+    :count_taken_away => {
+      open_setup(tab)
+      tab.type("Number of 25¢ coins", "1")
+      elsewhere.change_purse(:currency(:euros))
+      elsewhere.change_purse(:count(100, 1))
+      load(tab, elsewhere)
+      tab.press("2")
+    }
+    :price_taken_away => {
+      open_form(tab)
+      tab.type("Price of one Apple", "0.6")
+      elsewhere.tap(:take_out(0))
+      elsewhere.tap(:add(1))
+      load(tab, elsewhere)
+      tab.press("5")
+    }
+  }
+}
+
+test "whatever goes wrong, it's made known, and no message is over anything of hers" {
+  set_time_limit(240s)
+  mishap = Mishap.all[each(0..Mishap.all.size)]
+  (width, height) = each((390, 844), (568, 320))
+  tab = shopping_for(["Apple"])
+  tab.resize(width, height)
+  cause(tab, mishap)
+  wait(3s)
+  expect tab.count(role(:alert)) == 1
+  move_on(tab, if mishap is :price_taken_away { "Cancel" } else { "Back to shopping" })
+  expect_clear_way_to_the_end(tab)
 }
