@@ -18,6 +18,7 @@ main { display: grid; grid-template-columns: minmax(0, 1fr); outline: none }
 /* Its columns are fixed, so "Help" stays put whatever the other button says. */
 .corner { display: grid; flex: none; grid-template-columns: 6rem 7.5rem; align-items: center; gap: var(--gutter) }
 .set-up { grid-column: 2 }
+.unsaved { border: 2px solid var(--amber); background: var(--pale-amber); color: var(--amber); font-weight: 700 }
 
 .steps { display: flex; margin: 0; padding: 0; font-size: clamp(0.8rem, 2.4vmin, 1.15rem) }
 

@@ -5,6 +5,7 @@ import ./cashier_form { CashierForm }
 import ./choose_screen { ChooseScreen }
 import ./help { Help }
 import ./her_words
+import ./messages { Messages }
 import ./pay_screen { DoneScreen, PayScreen }
 import ./setup_screen { Gate, SetupScreen }
 import ./shop
@@ -69,8 +70,14 @@ view Page() {
         if trip.is_practice { <p class="practice">"Practice money"</p> }
         <div class="corner">
           if trip.now.stage is not :paid(_) { <Help/> }
-          <button class="small set-up" on.click={@side = :at_gate}>
-            if trip.now.purse.uncounted_change > 0 {
+          <button
+            class="small set-up"
+            class.unsaved={messages.is_unsaved}
+            on.click={@side = :at_gate}
+          >
+            if messages.is_unsaved {
+              "Not saved"
+            } else if trip.now.purse.uncounted_change > 0 {
               "Add change"
             } else if trip.has_prices_to_check {
               "Check prices"
@@ -84,6 +91,7 @@ view Page() {
     <main tabindex="-1">
       if @side is :setup { <SetupScreen/> } else { <HerScreen/> }
     </main>
+    <Messages is_shown={@side is :setup}/>
     if trip.is_unreadable { <LostSetup/> }
     if @side is :at_gate {
       <Gate

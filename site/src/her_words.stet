@@ -8,10 +8,11 @@ data Words is Json {
   is_spoken: Bool = false,
 }
 
-live saved = storage.slot("picture-basket-words", Words {})
+live saved = storage.slot("picture-basket-words", Words {}, shows_notice: false)
 
 pub live greeting = @saved.value.greeting
 pub live is_spoken = @saved.value.is_spoken
+pub live is_unsaved = @saved.has_failed
 
 pub fn set_greeting(text: Str) { @saved.change(it => it.greeting = text) }
 

@@ -93,3 +93,15 @@ test "whatever goes wrong, it's made known, and no message is over anything of h
   move_on(tab, if mishap is :price_taken_away { "Cancel" } else { "Back to shopping" })
   expect_clear_way_to_the_end(tab)
 }
+
+test "\"Not saved\" goes before \"Add change\", until a save has worked" {
+  tab = shopping_for(["Chips"])
+  move_on(tab, "Go and pay")
+  tab.set_storage_full(true)
+  move_on(tab, "I paid")
+  expect tab.texts(css(".set-up")) == ["Not saved"] and tab.count(role(:alert)) == 1
+  tab.set_storage_full(false)
+  tab.click("Empty my basket")
+  expect tab.texts(css(".set-up")) == ["Add change"] and tab.count(role(:alert)) == 0
+  expect saved_trip(tab).purse.money() == 300
+}

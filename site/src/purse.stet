@@ -1,5 +1,6 @@
 // The money that she's carrying.
 import json { Json }
+import unicode
 import ./money { Currency }
 import ./paying { Payment }
 import ./piles { Count, Pile, is_part_of, splits_into, sum_of, worth }
@@ -37,6 +38,16 @@ pub spec fn Purse.all_she_has(self) -> Int { sum_of(@coins) + @uncounted_change 
 pub fn Purse.set_count(edit self, value: Int, count: Count) {
   at = @coins.find_where(pile => pile.value == value) else return
   @coins[at].count = count
+}
+
+// Reads a count as a person types it, in the digits of any keyboard. A blank is none of that coin.
+pub fn read_count(typed: Str) -> Count? {
+  var plain = ""
+  for letter in unicode.trim(typed).chars {
+    plain.add(if unicode.digit_value(letter) is some(digit) { "{digit}" } else { "{letter}" })
+  }
+
+  if plain.is_empty() { 0 } else { Count.of(try plain.to_int()) }
 }
 
 // This is `before` without the payment's coins, and with its change due to her.

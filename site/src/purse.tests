@@ -51,3 +51,12 @@ test "change can fill the last room in her purse" {
   purse.add_likely_change()
   expect purse.money() == 99 and purse.uncounted_change == 0
 }
+
+test "a count from 0 to 99 is read on any keyboard, and nothing else is" {
+  for number in -9..=199 { expect read_count("{number}") == Count.of(number) }
+  for typed in [" 12 ", "012", "+12", "١٢", "１２"] { expect read_count(typed) == 12 }
+  expect read_count("") == 0 and read_count(" ") == 0
+  for typed in ["abc", "1.5", "1,0", "1 2", "1e1", "²", "-", "9".repeat(30)] {
+    expect read_count(typed) is none
+  }
+}

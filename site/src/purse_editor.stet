@@ -5,6 +5,7 @@ import widgets/dialog
 import ./coins { Coin, Coins }
 import ./money { Currency }
 import ./piles { Count, Pile, max_count }
+import ./purse { read_count }
 import ./trip
 
 pub view PurseEditor() {
@@ -28,11 +29,11 @@ pub view PurseEditor() {
 }
 
 view Counts() {
-  live purse = trip.now.purse
+  live hers = trip.now.purse
 
   // The counts wait for that answer, or the same change could be counted in twice.
-  <fieldset disabled={@purse.uncounted_change > 0} aria-label="Coins and notes">
-    for pile in @purse.coins key pile.value { <Counter pile={pile}/> }
+  <fieldset disabled={@hers.uncounted_change > 0} aria-label="Coins and notes">
+    for pile in @hers.coins key pile.value { <Counter pile={pile}/> }
   </fieldset>
   <div class="summary">
     <select aria-label="Currency" value={trip.currency} on.change={switch_currency(value)}>
@@ -55,11 +56,30 @@ action switch_currency(currency: Currency) {
 
 view Counter(pile: Pile) {
   var field: HTMLInputElement? = none
+  var typed: Text? = none  // It's taken or dropped at Enter, or when they leave the field.
+  var is_refused = false
 
   live name = trip.currency.coin_name(pile.value)
 
+  task forget_refusal {
+    restart on pile, trip.currency
+
+    @is_refused = false
+  }
+
   fn set_count(number: Int) {
     if Count.of(number) is some(count) { trip.change_purse(:count(pile.value, count)) }
+  }
+
+  // A refusal shows at once, since they might go straight back to shopping.
+  fn keep_typing(text: Str) {
+    @typed = text
+    @is_refused = read_count(text) is none
+  }
+
+  fn finish_typing() {
+    text = @typed.take() else return
+    if read_count(text) is some(count) and count != pile.count { set_count(count) }
   }
 
   // What's typed next then replaces the count, and doesn't join its digits.
@@ -80,16 +100,22 @@ view Counter(pile: Pile) {
       >
         <Icon name={icons.minus}/>
       </button>
-      // It's an optional so that a blank is heard, and counts as none of that coin.
       <input
         inputmode="numeric"
         aria-label="Number of {@name}s"
-        value={some(pile.count)}
+        aria-describedby={if @is_refused { "refusal-{pile.value}" }}
+        value={@typed else "{pile.count}"}
         on.mount={@field = element}
         // A finger sends this too. Left to itself, it would put a caret among the digits.
         on.mousedown.prevent={select_count()}
-        on.keydown.enter={select_count()}
-        on.change={set_count(value else 0)}
+        on.input={keep_typing(value)}
+        on.change={finish_typing()}
+        on.blur={finish_typing()}
+        on.keydown.enter={
+          finish_typing()
+          await next_draw()
+          select_count()
+        }
       />
       <button
         class="icon"
@@ -100,6 +126,9 @@ view Counter(pile: Pile) {
         <Icon name={icons.plus}/>
       </button>
     </div>
+    if @is_refused {
+      <p id="refusal-{pile.value}" class="refusal" role="alert">"Must be 0 to {max_count}."</p>
+    }
   </div>
 }
 

@@ -51,9 +51,9 @@ test "a grown-up who types over a count either changes it, or is told that it wa
   open_setup(tab)
   tab.type("Number of $1 bills", typed)
   if each(false, true) { tab.press("tab") }
+  expect tab.is_visible("Must be 0 to 99.") == (meant is none)
   tab.click("Back to shopping")
-  expect figures(tab)[2] == "${(meant else 3) + 1}.00"
-  expect tab.is_visible("Dismiss") == (meant is none)
+  expect figures(tab)[2] == "${(meant else 3) + 1}.00" and tab.count(role(:alert)) == 0
 }
 
 test "a refused count is explained beside it, and she never sees that" {
@@ -71,6 +71,25 @@ test "a refused count is explained beside it, and she never sees that" {
   expect tab.count(role(:alert)) == 0 and figures(tab)[2] == "$4.00"
   for label in ["Add Apple", "Go and pay"] { tab.click(label) }
   expect tab.is_visible("I give $0.60")
+}
+
+test "a refusal moves no button, and lasts until that count is typed in or changed" {
+  set_time_limit(120s)
+  tab = shopping_for([])
+  tab.resize(320, 548)
+  open_setup(tab)
+  tab.focus("Number of 1¢ coins")
+  homes = tab.bounding_boxes(css("button"))
+  for typed in ["120", "abc"] {
+    tab.type("Number of 1¢ coins", typed)
+    tab.press("enter")
+    expect tab.value("Number of 1¢ coins") == "5" and tab.is_visible("Must be 0 to 99.")
+    expect tab.bounding_boxes(css("button")) == homes
+    if typed == "120" { tab.press("5") } else { tab.click("One more 1¢ coin") }
+    expect not tab.is_visible("Must be 0 to 99.")
+  }
+
+  expect tab.value("Number of 1¢ coins") == "6" and tab.is_visible("She has $4.01")
 }
 
 type Pointer = finger | mouse

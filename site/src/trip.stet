@@ -7,9 +7,10 @@ import ./shop { PriceChange, PurseChange, Shop, Tap }
 
 const settling_time = 600ms
 
-live saved = storage.slot("picture-basket", sample.shop(), area: :unsent)
+live saved = storage.slot("picture-basket", sample.shop(), area: :unsent, shows_notice: false)
 
 pub live is_unreadable = @saved.is_unreadable
+pub live is_unsaved = @saved.has_failed
 
 // The sample stands in for a save that can't be read, but its coins mustn't pass for hers.
 pub live now = @saved.found.map(it => it.resumed())
