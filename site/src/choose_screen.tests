@@ -1,7 +1,7 @@
 import test_tabs { BoundingBox, BrowserTab, css, open_tab, wait }
 import ./helpers {
-  counted_sample, figures, is_inside, load, marked, move_on, open_setup, priced, rounding,
-  saved_trip, screens, shopping_for, sold_out, window_of, with_coins,
+  card_labels, counted_sample, figures, is_inside, load, marked, move_on, open_setup, priced,
+  rounding, saved_trip, screens, shopping_for, sold_out, window_of, with_coins,
 }
 import ./item { Item, Symbol, max_name_length }
 import ./purse { Purse }
@@ -274,4 +274,28 @@ test "no picture has moved when she comes back from paying or from the setup" {
   for label in ["Empty my basket", "Add Milk"] { move_on(tab, label) }
   expect tab.is_visible("Add change")
   expect_all_at_home(tab, homes)
+}
+
+fn expect_clear_without_scrolling(tab: BrowserTab, window: (Int, Int)) {
+  expect tab.bounding_boxes(css(".tile .picture")).all(it => min(it.width, it.height) >= 28.0)
+  for part in tab.bounding_boxes(css("html, .app, section, button")) {
+    expect is_inside(part, window_of(window.0, window.1))
+  }
+}
+
+test "in a nearly square window, she can make out the pictures, and sees each card without scrolling" {
+  set_time_limit(240s)
+  tab = if each(false, true) { open_tab("/") } else { shopping_for([]) }
+  windows = [(540, 560), (500, 560), (580, 580), (600, 600), (700, 760), (540, 548), (412, 633)]
+  for window in windows {
+    tab.resize(window.0, window.1)
+    expect_clear_without_scrolling(tab, window)
+  }
+
+  for name in ["Apple", "Juice", "Comic"] { tab.click("Add {name}") }
+  for window in windows {
+    tab.resize(window.0, window.1)
+    expect_clear_without_scrolling(tab, window)
+    expect card_labels(tab) == ["Put back 1 Apple", "Put back 1 Juice", "Put back 1 Comic"]
+  }
 }
