@@ -1,3 +1,4 @@
+import random
 import test_tabs { BoundingBox, BrowserTab, css, open_tab, wait }
 import ./helpers {
   card_labels, counted_sample, figures, is_inside, load, marked, move_on, open_setup, priced,
@@ -276,26 +277,51 @@ test "no picture has moved when she comes back from paying or from the setup" {
   expect_all_at_home(tab, homes)
 }
 
-fn expect_clear_without_scrolling(tab: BrowserTab, window: (Int, Int)) {
-  expect tab.bounding_boxes(css(".tile .picture")).all(it => min(it.width, it.height) >= 28.0)
-  for part in tab.bounding_boxes(css("html, .app, section, button")) {
-    expect is_inside(part, window_of(window.0, window.1))
-  }
+// Whether, in this window, she can make out the shelf's pictures, and has nothing to scroll to.
+fn is_clear_in(tab: BrowserTab, window: (Int, Int)) -> Bool {
+  tab.resize(window.0, window.1)
+  tab.bounding_boxes(css(".tile .picture")).all(it => min(it.width, it.height) >= 28.0)
+    and tab.bounding_boxes(css("html, .app, section, button"))
+      .all(part => is_inside(part, window_of(window.0, window.1)))
 }
 
 test "in a nearly square window, she can make out the pictures, and sees each card without scrolling" {
   set_time_limit(240s)
   tab = if each(false, true) { open_tab("/") } else { shopping_for([]) }
   windows = [(540, 560), (500, 560), (580, 580), (600, 600), (700, 760), (540, 548), (412, 633)]
-  for window in windows {
-    tab.resize(window.0, window.1)
-    expect_clear_without_scrolling(tab, window)
-  }
-
+  expect windows.filter(window => not is_clear_in(tab, window)) == []
   for name in ["Apple", "Juice", "Comic"] { tab.click("Add {name}") }
   for window in windows {
-    tab.resize(window.0, window.1)
-    expect_clear_without_scrolling(tab, window)
+    expect is_clear_in(tab, window)
     expect card_labels(tab) == ["Put back 1 Apple", "Put back 1 Juice", "Put back 1 Comic"]
   }
+}
+
+// A layout is at its tightest in the least windows, and just beside a change of layout. Those come
+// at a square, and at a whole or half rem.
+fn draw_window(edit dice: random.Rng) -> (Int, Int) {
+  loop {
+    across = 320 + 8 * dice.below(if dice.below(5) == 0 { 300 } else { 60 }) + dice.below(2)
+    down = match dice.below(8) {
+      0 => 320
+      1 => 548
+      2 => across - dice.below(2)
+      else => 320 + 8 * dice.below(80) + dice.below(2)
+    }
+
+    if down >= 548 or (across >= 568 and down >= 320) { return (across, down) }
+  }
+}
+
+test "in any window that's large enough, her pictures are clear, and her screen doesn't scroll" {
+  set_time_limit(240s)
+  seed = each(0..8)
+  var dice = random.new(u64(seed))
+  tab = if seed % 2 == 0 { open_tab("/") } else { shopping_for([]) }
+  if seed >= 4 {
+    for name in ["Apple", "Juice", "Comic"] { tab.click("Add {name}") }
+  }
+
+  windows = List.filled_by(60, _ => draw_window(edit dice))
+  expect windows.filter(window => not is_clear_in(tab, window)) == []
 }
