@@ -5,6 +5,11 @@
   font-size: clamp(0.85rem, 3.4vmin, 1.5rem);
 }
 
+/* In the shortest windows it's as slim as on a small phone, which leaves the height to the shelf. */
+@media (orientation: portrait) and (max-height: 37rem) {
+  .bar { grid-template-rows: 1.9em 1.9rem; font-size: 0.85rem }
+}
+
 .figures { grid-area: figures; display: grid; grid-template-columns: 1fr auto 1fr; margin: 0; white-space: nowrap }
 .figures > span { display: flex; align-items: center; gap: 0.3em }
 .money { justify-self: end }

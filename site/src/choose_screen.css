@@ -1,7 +1,7 @@
 /* No row's height depends on what's in the basket, so a tap never shifts a picture. */
 .choose {
   display: grid;
-  grid-template: auto minmax(13.5rem, 9fr) auto minmax(7rem, 5fr) / minmax(0, 1fr);
+  grid-template: auto minmax(11rem, 9fr) auto minmax(7rem, 5fr) / minmax(0, 1fr);
   gap: var(--gutter);
 }
 
@@ -11,6 +11,11 @@
 @media (orientation: portrait) and (max-height: 39.5rem),
   (orientation: portrait) and (min-width: 28rem) and (max-height: 47rem) {
   .choose { grid-template-rows: auto minmax(11rem, 1fr) auto 6.5rem }
+}
+
+/* However wide the shortest windows are, they have a small phone's gaps. */
+@media (orientation: portrait) and (max-height: 37rem) {
+  .choose { gap: 0.5rem }
 }
 
 @media (orientation: landscape) {

@@ -47,8 +47,11 @@
   line-height: 1.7;
 }
 
-/* On a small phone the price becomes a tag in the corner, which leaves the room to the picture. */
-@media (max-width: 30rem) and (max-height: 47rem), (max-height: 30rem) {
+/* On a small phone, or in a small square window, the price becomes a tag in the corner, which
+   leaves the room to the picture. */
+@media (max-width: 30rem) and (max-height: 47rem),
+  (max-height: 30rem),
+  (orientation: portrait) and (min-aspect-ratio: 3 / 4) and (max-height: 50rem) {
   .price {
     position: absolute;
     top: -0.5em;
