@@ -1,9 +1,10 @@
 import json
 import test_tabs { BrowserTab, css, wait }
 import ./helpers {
-  counted_sample, figures, finished, is_inside, load, move_on, open_form, priced, saved_trip,
-  screens, shopping_for, window_of,
+  counted_sample, figures, finished, is_inside, load, move_on, open_form, open_setup, priced,
+  saved_trip, screens, shopping_for, window_of,
 }
+import ./item { Item, max_name_length }
 import ./sample
 import ./shelf { place_count }
 import ./shop { Tap }
@@ -104,4 +105,58 @@ test "on any screen, the form's buttons are in sight, and each of twelve things 
   for label in ["Show her", "Take out Apple", css(".way")] { tab.click(label) }
   things = saved_trip(tab).shelf.chosen_things()
   expect things.count(thing => thing.is_sold_out) == 12 and things[11].item.price == 155
+}
+
+// These parts are within the window's width, wide enough for what's in them, and clear of each
+// other.
+fn expect_legible(tab: BrowserTab, parts: Str, width: Int) {
+  expect not tab.overflows_horizontally(css(parts))
+  boxes = tab.bounding_boxes(css(parts))
+  for i, box in boxes {
+    expect box.x >= 0.0 and box.x + box.width <= F64(width)
+    expect not boxes[..i].any(other => other.overlaps(box))
+  }
+}
+
+// Lengths go by the text's size, so these are also larger windows with larger text. The least is 16
+// times the text's size.
+fn expect_legible_at_any_width(tab: BrowserTab, groups: [Str]) {
+  for width in 256..=512 by 16 {
+    tab.resize(width, 563)
+    for parts in groups { expect_legible(tab, parts, width) }
+  }
+}
+
+test "however large the text is for the window, no field or button is cut off or overlapped" {
+  set_time_limit(240s)
+  var shop = sample.shop()
+  for at, name in ["W".repeat(max_name_length), "Strawberries"] {
+    usual = shop.shelf.places[at].item else panic("the sample shelf is full")
+    _ = shop.stock(at, Item { ..usual, name, price: 9999 })
+  }
+
+  shop.tap(:add(0))
+  tab = shopping_for([])
+  load(tab, shop)
+  fields = ["dialog", "dialog :is(h2, .picture, b, label, button)", "dialog input"]
+  match each("her screen", "her note", "the question", "the form", "the editor") {
+    "her screen" => expect_legible_at_any_width(tab, ["html", ".steps, .practice, header button"])
+    "her note" => {
+      tab.click("Help")
+      expect_legible_at_any_width(tab, fields[..2])
+    }
+    "the question" => {
+      tab.click("Set up")
+      expect_legible_at_any_width(tab, fields)
+    }
+    "the form" => {
+      open_form(tab)
+      expect_legible_at_any_width(tab, fields)
+    }
+    else => {
+      open_setup(tab)
+      tab.click("Change Strawberries")
+      expect_legible_at_any_width(tab, fields)
+    }
+  }
 }
