@@ -78,3 +78,10 @@ main { display: grid; grid-template-columns: minmax(0, 1fr); outline: none }
   header { gap: 0.2rem }
   .steps li { padding-inline: 0.25em }
 }
+
+/* With large text, only the step that she's at keeps its word, so both buttons stay in sight. */
+@media (width < 20rem) {
+  .steps li:not([aria-current]) { padding-inline: 0.3rem; font-size: 0 }
+  .steps :global(svg) { font-size: 0.8rem }
+  .practice { padding-inline: 0.5em; font-size: 0.8rem }
+}

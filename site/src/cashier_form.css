@@ -27,11 +27,18 @@ li {
 li + li { border-top: 1px solid var(--edge) }
 b { overflow-wrap: anywhere }
 label { display: flex; align-items: center; gap: 0.3rem; margin: 0; white-space: nowrap }
-.price input { width: 4.2rem; padding-inline: 0.4rem; font-size: 1rem; font-weight: 700; text-align: right }
+.price input { flex: none; width: 4.2rem; padding-inline: 0.4rem; font-size: 1rem; font-weight: 700; text-align: right }
 
 /* On a phone the name has a line to itself. */
 @media (max-width: 30rem) {
   li { grid-template-columns: auto minmax(0, 1fr) auto; column-gap: 0.4rem }
   li > :global(.picture) { grid-row: span 2 }
   b { grid-column: span 2 }
+}
+
+/* On a small one, or with large text, so has "Sold out". */
+@media (width < 22rem) {
+  li { grid-template-columns: auto minmax(0, 1fr) }
+  li > :global(.picture) { grid-row: span 3 }
+  b { grid-column: auto }
 }

@@ -37,5 +37,5 @@ footer { display: flex; flex-wrap: wrap; justify-content: space-between; gap: va
 }
 
 @media (max-width: 24rem) {
-  footer .big { flex-grow: 1 }
+  footer .big { flex: auto; min-width: 0; white-space: normal }
 }

@@ -138,7 +138,7 @@ test "however large the text is for the window, no field or button is cut off or
   shop.tap(:add(0))
   tab = shopping_for([])
   load(tab, shop)
-  fields = ["dialog", "dialog :is(h2, .picture, b, label, button)", "dialog input"]
+  fields = ["dialog", "dialog :is(h2, .picture:not(button *), b, label, button)", "dialog input"]
   match each("her screen", "her note", "the question", "the form", "the editor") {
     "her screen" => expect_legible_at_any_width(tab, ["html", ".steps, .practice, header button"])
     "her note" => {

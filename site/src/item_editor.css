@@ -25,3 +25,9 @@
 @media (max-width: 30rem) {
   .symbols { grid-template-columns: repeat(6, minmax(0, 1fr)) }
 }
+
+/* On a small phone, or with large text, the price goes under the name. */
+@media (width <= 22rem) {
+  .fields { grid-template-columns: auto minmax(0, 1fr); align-items: center }
+  .fields > :global(.picture) { grid-row: span 2 }
+}
