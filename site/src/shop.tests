@@ -1,4 +1,4 @@
-import ./helpers { counted_sample, priced, rounding, sold_out, with_coins }
+import ./helpers { counted_sample, finished, priced, rounding, sold_out, with_coins }
 import ./item { Price }
 import ./sample
 
@@ -122,6 +122,14 @@ test "going back to usual prices sends her back to choose only if she can no lon
   shop.tap(:go_to_pay)
   shop.change_prices(:back_to_usual)
   expect shop.stage == stage and shop.shelf.total() == usual
+}
+
+test "a usual price that the cashier enters is no change, so \"Keep it\" replaces it" {
+  var shop = finished(priced(after([:add(apple)]), apple, 70))
+  shop.tap(:add(apple))
+  shop = priced(priced(shop, apple, 80), apple, 60)
+  shop.change_prices(:keep(apple))
+  expect shop.shelf.total() == 70
 }
 
 // What she hands over, and her change.
