@@ -143,6 +143,11 @@ pub fn Shop.cash_total(self) -> Int {
   if @rounds_cash { round_to_five(@shelf.total()) } else { @shelf.total() }
 }
 
+// Whether there's a payment. Picking its coins can take a second, so this doesn't.
+fn Shop.can_pay(self) -> Bool {
+  @shelf.total() > 0 and not @is_too_much() and not @shelf.has_sold_out()
+}
+
 pub fn Shop.payment(self) -> Payment? {
   claim (result is not none) == (@shelf.total() > 0 and @can_keep_all(@purse))
   claim if result is some(payment) {
@@ -159,7 +164,7 @@ pub fn Shop.payment(self) -> Payment? {
   // She's never shown coins that the till would turn down.
   claim if result is some(payment) { sum_of(payment.coins) >= @till_asks(sum_of(@shelf.basket())) }
 
-  if @shelf.total() == 0 or @is_too_much() or @shelf.has_sold_out() { return none }
+  if not @can_pay() { return none }
   paying.pay(@purse.coins, @cash_total())
 }
 
@@ -304,7 +309,7 @@ fn Shop.tapped(self, tap: Tap) -> Shop {
 }
 
 fn Shop.pay_if_able(edit self) {
-  @stage = if @payment() is none { :choosing } else { :paying }
+  @stage = if @can_pay() { :paying } else { :choosing }
 }
 
 fn Shop.hand_over(edit self) {
