@@ -110,6 +110,7 @@ view Counter(pile: Pile) {
         on.mousedown.prevent={select_count()}
         on.input={keep_typing(value)}
         on.change={finish_typing()}
+        // No change is sent if the text ends as it began.
         on.blur={finish_typing()}
         on.keydown.enter={
           finish_typing()
