@@ -1,7 +1,7 @@
 /* They stay in sight as the setup scrolls, and move nothing when they come. */
 .messages { position: sticky; bottom: 0.5rem; display: grid; gap: 0.3rem }
 
-.messages :global(p) {
+.messages > :global(*) {
   margin: 0;
   padding: 0.5rem 0.9rem;
   border: 2px solid var(--amber);
@@ -10,4 +10,4 @@
   overflow-wrap: anywhere;
 }
 
-.sr-only :global(p) { height: 1px; margin: 0; padding: 0; border: 0 }
+.sr-only :global(*) { height: 1px; margin: 0; padding: 0; border: 0 }

@@ -91,6 +91,11 @@ test "whatever goes wrong, it's made known, and no message is over anything of h
   wait(3s)
   expect tab.count(role(:alert)) == 1
   move_on(tab, if mishap is :price_taken_away { "Cancel" } else { "Back to shopping" })
+
+  // Nor does one come up over her note.
+  move_on(tab, "Help")
+  expect tab.texts(css("[popover]")) == []
+  move_on(tab, "Back")
   expect_clear_way_to_the_end(tab)
 }
 
