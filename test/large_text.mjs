@@ -25,7 +25,8 @@ await once(server.listen(0, "127.0.0.1"), "listening")
 const profile = fs.mkdtempSync(path.join(os.tmpdir(), "large-text-"))
 const flags = ["--headless", "--hide-scrollbars", "--remote-debugging-pipe", `--user-data-dir=${profile}`]
 if (process.getuid?.() === 0) flags.push("--no-sandbox")
-const chromium = spawn(process.env.CHROME_PATH ?? "chromium", flags, { stdio: ["ignore", "ignore", "ignore", "pipe", "pipe"] })
+const chromium = spawn(process.env.CHROME_PATH ?? "chromium", flags, { stdio: ["ignore", "ignore", "pipe", "pipe", "pipe"] })
+chromium.stderr.resume()
 
 const waiting = []
 let unread = ""
@@ -130,8 +131,9 @@ try {
   for (const device of devices) found.push(...await faults_on(...device))
   assert.deepEqual(found, [])
 } finally {
-  chromium.kill()
-  await once(chromium, "exit")
+  // Its helpers write to the profile too, and "close" waits for all that share its stderr.
+  send("Browser.close")
+  await once(chromium, "close")
   server.close()
   fs.rmSync(profile, { recursive: true, force: true, maxRetries: 10 })
 }
