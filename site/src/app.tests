@@ -1,9 +1,36 @@
 import json
-import test_tabs { css, open_tab, wait }
-import ./helpers { faces, figures, move_on, open_setup, shopping_for }
+import test_tabs { BrowserTab, css, open_tab, wait }
+import ./helpers { after_counting, card_labels, faces, figures, move_on, open_setup, shopping_for }
 import ./sample
 
 with test_tabs
+
+fn marked_step(tab: BrowserTab) -> Text { tab.texts(css("[aria-current]")).join(" ") }
+
+test "a whole trip, from counting her purse to confirming her change" {
+  set_time_limit(120s)
+  tab = after_counting([("$1 bills", 2), ("25¢ coins", 1)])
+  for name in ["Juice", "Milk"] { tab.click("Add {name}") }
+  expect figures(tab) == ["$2.35", "$0.10 too much", "$2.25"]
+  expect card_labels(tab) == ["Put back 1 Milk", "Put back 1 Juice"]
+  move_on(tab, "Put back 1 Juice")
+  expect marked_step(tab) == "Choose"
+
+  move_on(tab, "Go and pay")
+  expect faces(tab, ".give") == "$1 25¢" and faces(tab, ".change") == "10¢ 5¢"
+  expect tab.texts(css(".sums p"))
+    == ["It comes to $1.10.", "I am giving you $1.25.", "My change is $0.15."]
+  expect marked_step(tab) == "Pay"
+  move_on(tab, "I paid")
+  expect marked_step(tab) == "Done"
+  move_on(tab, "Empty my basket")
+  expect figures(tab)[2] == "$1.00"
+
+  open_setup(tab, button: "Add change")
+  expect tab.is_visible("She was due $0.15 in change. What did she get?")
+  tab.click("Add these to her purse")
+  expect tab.is_visible("She has $1.15")
+}
 
 test "a save that can't be read is owned up to" {
   tab = open_tab("/")

@@ -100,6 +100,22 @@ pub fn open_setup(tab: BrowserTab, button: Str = "Set up") {
   tab.click("Open")
 }
 
+pub fn first_visit() -> BrowserTab {
+  tab = open_tab("/")
+  tab.resize(1024, 768)
+  tab
+}
+
+// On a first visit, a grown-up counts so many of each of these, such as "$1 bills", into her purse.
+pub fn after_counting(counts: [(Str, Count)]) -> BrowserTab {
+  tab = first_visit()
+  open_setup(tab)
+  move_on(tab, "Count her real purse")
+  for (coins, count) in counts { tab.type("Number of {coins}", "{count}") }
+  tab.click("Back to shopping")
+  tab
+}
+
 pub fn open_form(tab: BrowserTab) {
   for label in ["Help", "Something is different"] { tab.click(label) }
   tab.type("What is 6 × 7?", "42")

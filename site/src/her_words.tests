@@ -1,5 +1,8 @@
 import test_tabs { css, open_tab }
-import ./helpers { load, move_on, open_setup, priced, rounding, saved_trip, shopping_for }
+import ./helpers {
+  first_visit, load, move_on, open_setup, priced, rounding, saved_trip, shopping_for,
+  switch_sold_out,
+}
 
 type FakeVoice {}
 
@@ -8,6 +11,8 @@ FakeVoice is Voice {
 }
 
 with test_tabs, Voice = FakeVoice {}
+
+const her_question = "I need help, please. Is a price different, or is something sold out?"
 
 test "the page is silent unless a grown-up turns its voice on" {
   tab = shopping_for(["Apple"])
@@ -44,12 +49,36 @@ test "the cashier reads the greeting that a grown-up wrote" {
   expect tab.texts(css(".greeting")) == ["Hi, I'm Mia."]
 }
 
+test "a blank greeting is left out of her note and her request" {
+  tab = first_visit()
+  open_setup(tab)
+  tab.type("What the cashier reads first", "  ")
+  for label in ["Back to shopping", "Add Apple", "Help"] { move_on(tab, label) }
+  expect tab.count(css("dialog p")) == 1 and tab.texts(css("dialog p")) == [her_question]
+  for label in ["Back", "Go and pay"] { move_on(tab, label) }
+  expect tab.texts(css(".request > :first-child")) == ["I would like to buy these, please."]
+}
+
 test "a tenth tap adds nothing, so it says nothing" {
   tab = shopping_for([])
   open_setup(tab)
   for label in ["Say her choices aloud", "Back to shopping"] { tab.click(label) }
   for _ in 0..10 { tab.click("Add Lollipop") }
   expect Voice.say.calls.size == 9
+}
+
+test "a tap on what's sold out says nothing, and it stays sold out if she buys nothing" {
+  set_time_limit(120s)
+  tab = first_visit()
+  open_setup(tab)
+  for label in ["Say her choices aloud", "Back to shopping", "Add Ice cream"] { tab.click(label) }
+  switch_sold_out(tab, "Ice cream")
+  for label in ["Add Ice cream", "Put back 1 Ice cream"] { move_on(tab, label) }
+  expect Voice.say.calls.map(call => call.args.words) == ["Ice cream", her_question]
+
+  tab.reload()
+  expect tab.attribute(css(".tile .picture:has(.cross)"), "data-symbol") == "ice_cream"
+  expect tab.count(css(".basket button")) == 0 and tab.texts(css(".set-up")) == ["Set up"]
 }
 
 test "with practice money, it tells the cashier so" {
@@ -97,6 +126,5 @@ test "with its voice on, it asks her question when she presses \"Help\"" {
   tab = shopping_for([])
   tab.store(:local, "picture-basket-words", `{"is_spoken":true}`)
   tab.click("Help")
-  expect Voice.say.calls.map(call => call.args.words)
-    == ["I need help, please. Is a price different, or is something sold out?"]
+  expect Voice.say.calls.map(call => call.args.words) == [her_question]
 }

@@ -1,6 +1,9 @@
 import random
 import test_tabs { css }
-import ./helpers { expect_whole_purse, faces, is_inside, load, screens, shopping_for, window_of }
+import ./helpers {
+  after_counting, card_labels, expect_whole_purse, faces, figures, is_inside, load, screens,
+  shopping_for, window_of,
+}
 import ./money { Currency }
 import ./purse { Purse }
 import ./sample
@@ -20,6 +23,16 @@ test "she can go and pay only for a basket that has something in it, and fits" {
   expect not tab.is_disabled("Go and pay")
   tab.click("Add Lollipop")
   expect not tab.is_visible("Go and pay")
+}
+
+test "an empty purse says so, and anything that she takes is too much" {
+  tab = after_counting([])
+  expect figures(tab) == ["$0.00", "$0.00 left", "$0.00"] and tab.is_disabled("Go and pay")
+  expect tab.texts(css(".my-purse p")) == ["My purse is empty. A grown-up can add money."]
+  expect tab.texts(css(".basket p")) == ["Tap a picture to choose it."]
+  tab.click("Add Lollipop")
+  expect tab.count(css(".basket p")) == 0 and figures(tab)[1] == "$0.25 too much"
+  expect card_labels(tab) == ["Put back 1 Lollipop"]
 }
 
 fn purse_of(currency: Currency, count: fn() -> Int) -> Purse {

@@ -1,7 +1,7 @@
 import test_tabs { BrowserTab, css }
 import ./helpers {
-  card_labels, counted_sample, enter_price, figures, finished, load, marked, move_on, open_setup,
-  priced, saved_trip, shopping_for, sold_out, switch_sold_out,
+  card_labels, counted_sample, enter_price, figures, finished, first_visit, load, marked, move_on,
+  open_form, open_setup, priced, saved_trip, shopping_for, sold_out, switch_sold_out,
 }
 import ./sample
 import ./shop { Shop }
@@ -58,6 +58,27 @@ test "it asks about a price though she put the thing back, and with practice mon
   finish(tab)
   open_setup(tab, button: "Check prices")
   expect questions(tab) == ["Lollipop cost $0.30, not $0.25."]
+}
+
+test "it asks about a sold-out thing's price too, and a failed save only hides that for a while" {
+  set_time_limit(120s)
+  tab = first_visit()
+  for name in ["Juice", "Apple"] { tab.click("Add {name}") }
+  open_form(tab)
+  tab.type("Price of one Juice", "1.40")
+  for label in ["Sold out: Juice", "Show her"] { move_on(tab, label) }
+  expect figures(tab)[0] == "$0.60"
+  move_on(tab, "Put back 1 Juice")
+  finish(tab)
+  expect tab.texts(css(".set-up")) == ["Check prices"]
+
+  tab.set_storage_full(true)
+  tab.click("Add Juice")
+  expect figures(tab)[0] == "$1.25" and tab.texts(css(".set-up")) == ["Not saved"]
+  tab.set_storage_full(false)
+  tab.click("Take out Juice")
+  open_setup(tab, button: "Check prices")
+  expect questions(tab) == ["Juice cost $1.40, not $1.25."]
 }
 
 test "nothing is asked about what was only sold out, or a price that was put right" {

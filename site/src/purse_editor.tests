@@ -1,6 +1,6 @@
 import random
 import test_tabs { BrowserTab, css, open_tab, role, wait }
-import ./helpers { faces, figures, move_on, open_setup, saved_trip, shopping_for }
+import ./helpers { after_counting, faces, figures, move_on, open_setup, saved_trip, shopping_for }
 
 with test_tabs
 
@@ -205,4 +205,36 @@ test "a grown-up can count the change by hand instead" {
   tab.click("I'll count it myself")
   tab.click("One more 5¢ coin")
   expect tab.is_visible("She has $3.00")
+}
+
+test "change that her purse has no room for can only be counted by hand" {
+  set_time_limit(120s)
+  tab = after_counting([("$1 bills", 1), ("1¢ coins", 99)])
+  open_setup(tab)
+  expect tab.is_disabled("One more 1¢ coin") and tab.is_disabled("One fewer 5¢ coin")
+  for label in ["Back to shopping", "Add Chips", "Go and pay"] { move_on(tab, label) }
+  expect faces(tab, ".give") == "$1"
+  for label in ["I paid", "Empty my basket"] { move_on(tab, label) }
+
+  open_setup(tab, button: "Add change")
+  expect tab.is_visible("She was due $0.01 in change. What did she get?")
+  expect faces(tab, ".question") == ""
+  expect tab.texts(css(".question button")) == ["I'll count it myself"]
+  for label in ["I'll count it myself", "Back to shopping"] { tab.click(label) }
+  expect figures(tab)[2] == "$0.99" and tab.texts(css(".set-up")) == ["Set up"]
+}
+
+test "the change from two trips is drawn as one sum" {
+  set_time_limit(120s)
+  tab = after_counting([("$1 bills", 4)])
+  for _ in 0..2 {
+    for label in ["Add Ball", "Go and pay"] { move_on(tab, label) }
+    expect faces(tab, ".give") == "$1 $1" and faces(tab, ".change") == "25¢ 25¢"
+    for label in ["I paid", "Empty my basket"] { move_on(tab, label) }
+  }
+
+  expect figures(tab)[2] == "$0.00"
+  open_setup(tab, button: "Add change")
+  expect tab.is_visible("She was due $1.00 in change. What did she get?")
+  expect faces(tab, ".question") == "$1"
 }
