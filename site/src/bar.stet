@@ -28,7 +28,7 @@ pub view Bar() {
   live verdict = if trip.is_too_much { "{@difference} too much" } else { "{@difference} left" }
 
   // A tube that spills is full, even if it's only the rounding that doesn't fit.
-  live capacity = if trip.is_too_much { min(trip.money, trip.total) } else { trip.money }
+  live capacity = if trip.is_too_much_only_in_cash { trip.total } else { trip.money }
 
   <section class="bar" class.over={trip.is_too_much} aria-label="My money">
     <p class="figures">

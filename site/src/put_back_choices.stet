@@ -9,7 +9,6 @@ import ./trip
 pub view PutBackChoices() {
   var room = Room { width: 0, height: 0 }
 
-  live is_only_in_cash = trip.bar_total != trip.total
   live ways = trip.now.ways_to_put_back()
   live most_pictures = @ways.map(way => trip.now.shelf.things_in(way).size).max() else 0
 
@@ -23,10 +22,10 @@ pub view PutBackChoices() {
   }
 
   <section class="put-back" aria-labelledby="put-back-title">
-    <h2 id="put-back-title" class.telling={trip.has_sold_out or @is_only_in_cash}>
+    <h2 id="put-back-title" class.telling={trip.has_sold_out or trip.is_too_much_only_in_cash}>
       if trip.has_sold_out {
         "Sold out. I can put back…"
-      } else if @is_only_in_cash {
+      } else if trip.is_too_much_only_in_cash {
         "Too much in cash. I can put back…"
       } else {
         "Too much. I can put back…"

@@ -1,5 +1,6 @@
-// What she could put back when the basket costs more than she has, or has something that's sold
-// out. No price is 0, so a pile that's worth nothing is sold out, and goes back in every way.
+// What she could put back when the basket is over budget, or has something that's sold out. The
+// budget is the most that the basket may cost, which is less than she has if the till would round
+// that up. No price is 0, so a pile that's worth nothing is sold out, and goes back in every way.
 //
 // A big basket has thousands of ways, which would be no help to her. So there's one for each thing
 // that she might want most: keep that, and then keep whatever else still fits.
@@ -8,52 +9,52 @@ import ./piles { Pile, count_all, is_part_of, sum_of, worth }
 // What the basket would cost without the things in `way`.
 spec fn total_after(basket: [Pile], way: [Pile]) -> Int { sum_of(basket) - sum_of(way) }
 
-pub spec fn can_stay_as_it_is(basket: [Pile], money: Int) -> Bool {
-  sum_of(basket) <= money and every pile in basket { pile.value > 0 or pile.count == 0 }
+pub spec fn can_stay_as_it_is(basket: [Pile], budget: Int) -> Bool {
+  sum_of(basket) <= budget and every pile in basket { pile.value > 0 or pile.count == 0 }
 }
 
 // The way is enough, has all that's sold out, and has nothing else that she could have kept.
-pub spec fn is_just_enough(way: [Pile], basket: [Pile], money: Int) -> Bool {
-  is_part_of(way, basket) and total_after(basket, way) <= money and every i, pile in way {
+pub spec fn is_just_enough(way: [Pile], basket: [Pile], budget: Int) -> Bool {
+  is_part_of(way, basket) and total_after(basket, way) <= budget and every i, pile in way {
     if pile.value == 0 {
       pile.count == basket[i].count
     } else {
-      pile.count == 0 or total_after(basket, way) + pile.value > money
+      pile.count == 0 or total_after(basket, way) + pile.value > budget
     }
   }
 }
 
 // The way leaves her at least one from the pile `at`, if she chose any and can buy one.
-pub spec fn keeps_if_affordable(way: [Pile], basket: [Pile], money: Int, at: Int) -> Bool {
+pub spec fn keeps_if_affordable(way: [Pile], basket: [Pile], budget: Int, at: Int) -> Bool {
   0 <= at < min(way.size, basket.size)
-    and if basket[at].count > 0 and 0 < basket[at].value <= money {
+    and if basket[at].count > 0 and 0 < basket[at].value <= budget {
       way[at].count < basket[at].count
     }
 }
 
 // Each way says how many of each pile go back. Those with the fewest things come first.
-pub fn ways(basket: [Pile], money: Int) -> List<List<Pile>> {
-  require money >= 0
-  claim every way in result { is_just_enough(way, basket, money) }
-  claim result.is_empty() == can_stay_as_it_is(basket, money)
+pub fn ways(basket: [Pile], budget: Int) -> List<List<Pile>> {
+  require budget >= 0
+  claim every way in result { is_just_enough(way, basket, budget) }
+  claim result.is_empty() == can_stay_as_it_is(basket, budget)
   claim every way in result { result.count(other => other == way) == 1 }
 
   // She's never left without a way to keep something that she can afford.
-  claim if not can_stay_as_it_is(basket, money) {
+  claim if not can_stay_as_it_is(basket, budget) {
     every i in 0..basket.size {
-      any way in result { keeps_if_affordable(way, basket, money, i) }
+      any way in result { keeps_if_affordable(way, basket, budget, i) }
     }
   }
 
-  if worth(basket) <= money and basket.all(pile => pile.value > 0 or pile.count == 0) { return [] }
+  if worth(basket) <= budget and basket.all(pile => pile.value > 0 or pile.count == 0) { return [] }
 
   var found = List<List<Pile>>()
   for favorite in 0..basket.size {
     invariant every i in 0..favorite {
-      any way in found { keeps_if_affordable(way, basket, money, i) }
+      any way in found { keeps_if_affordable(way, basket, budget, i) }
     }
 
-    way = way_to_keep(basket, money, favorite)
+    way = way_to_keep(basket, budget, favorite)
     if not found.has(way) { found.push(way) }
   }
 
@@ -63,18 +64,18 @@ pub fn ways(basket: [Pile], money: Int) -> List<List<Pile>> {
 
 // Goes once round the basket from the favorite, keeping all that fits. Each pile comes last for
 // some favorite, so if putting back one kind of thing is enough, that's among the ways.
-fn way_to_keep(basket: [Pile], money: Int, favorite: Int) -> List<Pile> {
-  proved require money >= 0 and 0 <= favorite < basket.size
-  claim is_just_enough(result, basket, money)
-  claim keeps_if_affordable(result, basket, money, favorite)
+fn way_to_keep(basket: [Pile], budget: Int, favorite: Int) -> List<Pile> {
+  proved require budget >= 0 and 0 <= favorite < basket.size
+  claim is_just_enough(result, basket, budget)
+  claim keeps_if_affordable(result, basket, budget, favorite)
 
-  var way = basket.list(), spare = money
+  var way = basket.list(), spare = budget
   keep_what_fits(edit way, edit spare, favorite, basket.size)
   keep_what_fits(edit way, edit spare, 0, favorite)
   way
 }
 
-// Takes things out of the piles in `from..to`, for as long as the spare money pays for them.
+// Takes things out of the piles in `from..to`, for as long as what's spare pays for them.
 fn keep_what_fits(edit way: List<Pile>, edit spare: Int, from: Int, to: Int) {
   proved require spare >= 0 and 0 <= from <= to <= way.size
 

@@ -1,10 +1,10 @@
 // How many of each thing go back, in each way.
-fn offered(basket: [(piles.Value, piles.Count)], money: Int) -> List<List<Int>> {
-  found = ways(basket.map(((value, count)) => Pile { value, count }), money)
+fn offered(basket: [(piles.Value, piles.Count)], budget: Int) -> List<List<Int>> {
+  found = ways(basket.map(((value, count)) => Pile { value, count }), budget)
   found.map(way => way.map(pile => Int(pile.count)))
 }
 
-test "a basket that costs exactly her money needs nothing put back" {
+test "a basket that costs exactly the budget needs nothing put back" {
   expect offered([(60, 1), (40, 1)], 100).is_empty()
   expect offered([], 0).is_empty()
 }
@@ -21,11 +21,11 @@ test "she can give up several small things to keep a large one" {
   expect offered([(30, 2), (100, 1), (20, 1)], 100) == [[0, 1, 0], [2, 0, 1]]
 }
 
-test "with no money, everything goes back" {
+test "with no budget, everything goes back" {
   expect offered([(30, 2), (0, 0), (20, 1)], 0) == [[2, 0, 1]]
 }
 
-test "what's sold out goes back alone if the rest is within her money, and in every way if not" {
+test "what's sold out goes back alone if the rest is within the budget, and in every way if not" {
   expect offered([(60, 1), (0, 2), (40, 1)], 100) == [[0, 2, 0]]
   expect offered([(60, 1), (0, 2), (40, 1)], 99) == [[0, 2, 1], [1, 2, 0]]
   expect offered([(0, 1)], 0) == [[1]]
@@ -38,13 +38,13 @@ test "whenever one kind of thing is enough, it's offered alone, and no way is of
   things: [(Price, Few); 5],
   over_by: Price,
 ) {
-  money = max(0, things.sum(((price, count)) => price * count) - over_by)
+  budget = max(0, things.sum(((price, count)) => price * count) - over_by)
   basket = things.map(((value, count)) => Pile { value, count })
-  found = ways(basket, money)
+  found = ways(basket, budget)
   expect Set.of(found).size == found.size
   expect found.size <= basket.count(pile => pile.count > 0)
   for i, pile in basket {
-    is_enough = pile.count > 0 and worth(basket) - pile.value * pile.count <= money
+    is_enough = pile.count > 0 and worth(basket) - pile.value * pile.count <= budget
     expect is_enough == found.any(way => way[i].count == count_all(way))
   }
 }
@@ -59,8 +59,8 @@ test "what's sold out joins the ways that there would be without it, and changes
   })
 
   gone = things.map(((_, count, is_gone)) => if is_gone { Int(count) } else { 0 })
-  money = max(0, worth(rest) - over_by + 1)
-  var usual = offered(rest.map(pile => (pile.value, pile.count)), money)
+  budget = max(0, worth(rest) - over_by + 1)
+  var usual = offered(rest.map(pile => (pile.value, pile.count)), budget)
   if usual.is_empty() and gone.sum() > 0 { usual.push(List.filled(5, 0)) }
 
   basket = things.map(
@@ -69,5 +69,5 @@ test "what's sold out joins the ways that there would be without it, and changes
       piles.Count(count),
     )
   )
-  expect offered(basket, money) == usual.map(way => List.filled_by(5, i => way[i] + gone[i]))
+  expect offered(basket, budget) == usual.map(way => List.filled_by(5, i => way[i] + gone[i]))
 }

@@ -80,13 +80,26 @@ fn Shop.budget(self) -> Int {
   }
 
   money = @purse.money()
-  if @rounds_cash and round_to_five(money) > money { money / 5 * 5 + 2 } else { money }
+  if not @rounds_cash or round_to_five(money) <= money { return money }
+
+  // Spending it all would round up past what she has. So the till can ask for no more than the
+  // multiple of 5 below it, and a total still rounds down to that from 2 cents above.
+  most_in_cash = money / 5 * 5
+  most_in_cash + 2
 }
 
 pub fn Shop.is_too_much(self) -> Bool {
   claim result == not @can_afford(sum_of(@shelf.basket()), @purse)
 
   @shelf.total() > @budget()
+}
+
+// She has enough for the exact total, but the till would round it up past her money.
+pub fn Shop.is_too_much_only_in_cash(self) -> Bool {
+  spec exact = sum_of(@shelf.basket())
+  claim result == (exact <= sum_of(@purse.coins) < @till_asks(exact))
+
+  @is_too_much() and @shelf.total() <= @purse.money()
 }
 
 // The total that her bar sets against her money. It's exact, unless only the cash total is too
@@ -99,7 +112,7 @@ pub fn Shop.bar_total(self) -> Int {
   // So the bar spills just when her basket is too much.
   claim (result > sum_of(@purse.coins)) == @is_too_much()
 
-  if @is_too_much() and @shelf.total() <= @purse.money() { @cash_total() } else { @shelf.total() }
+  if @is_too_much_only_in_cash() { @cash_total() } else { @shelf.total() }
 }
 
 pub fn Shop.ways_to_put_back(self) -> List<List<Pile>> {
@@ -280,12 +293,13 @@ pub fn Shop.tap(edit self, tap: Tap) {
     (:choosing, :add(at)) => @shelf.add_one(at)
     (:choosing, :take_out(at)) => @shelf.remove_one(at)
     (:choosing, :put_back(way)) => if @ways_to_put_back().has(way) { @shelf.put_back(way) }
-    (:choosing, :go_to_pay) => @pay_if_able()
+    (:choosing, :go_to_pay) => if @can_pay() { @stage = :paying }
     (:paying, :go_back) => @stage = :choosing
     (:paying, :hand_over) => @hand_over()
     (:paid(receipt), :go_back) if receipt.purse_before is some(purse) => {
       @purse = purse
-      @pay_if_able()
+      @stage = :paying
+      @leave_counter_if_unable_to_pay()
     }
     (:paid(_), :empty_basket) => {
       @shelf.empty_basket()
@@ -308,8 +322,11 @@ fn Shop.tapped(self, tap: Tap) -> Shop {
   shop
 }
 
-fn Shop.pay_if_able(edit self) {
-  @stage = if @can_pay() { :paying } else { :choosing }
+// She's at the counter only while she can pay. So a change in the setup, "Not paid yet" and opening
+// a save all end with this. The rule can't be a claim on Shop, since an older save that breaks it
+// would then be unreadable.
+fn Shop.leave_counter_if_unable_to_pay(edit self) {
+  if @stage is :paying and not @can_pay() { @stage = :choosing }
 }
 
 fn Shop.hand_over(edit self) {
@@ -358,6 +375,8 @@ pub fn Shop.correct(edit self, corrections: Map<Int, Correction>) {
 // It's refused if that would take away or disguise something in her basket, or make two things look
 // alike.
 pub fn Shop.stock(edit self, position: Position, item: Item?) -> Refusal? {
+  // Nothing leaves her basket, and no other picture moves. The claim about whole places, below,
+  // implies both. They're SPEC.md's own rules, so they stand apart from one that may be reworded.
   claim every at in 0..place_count { @chosen(at) == (old self).chosen(at) }
   claim every at in 0..place_count {
     @shelf.places[at].item
@@ -404,7 +423,7 @@ pub fn Shop.stock(edit self, position: Position, item: Item?) -> Refusal? {
   claim @rounds_cash == old @rounds_cash
 
   if @shelf.stock(position, item) is some(refusal) { return refusal }
-  if @stage is :paying { @pay_if_able() }
+  @leave_counter_if_unable_to_pay()
   none
 }
 
@@ -451,7 +470,7 @@ pub fn Shop.change_prices(edit self, change: PriceChange) {
     :back_to_usual => @shelf.back_to_usual()
   }
 
-  if @stage is :paying { @pay_if_able() }
+  @leave_counter_if_unable_to_pay()
 }
 
 pub fn Shop.change_purse(edit self, change: PurseChange) {
@@ -539,7 +558,7 @@ pub fn Shop.change_purse(edit self, change: PurseChange) {
   }
 
   if edit @stage is :paid(receipt) { receipt.purse_before = none }
-  if @stage is :paying { @pay_if_able() }
+  @leave_counter_if_unable_to_pay()
 }
 
 // Unlike a change to her purse, this doesn't settle a payment.
@@ -548,7 +567,7 @@ pub fn Shop.set_rounding(edit self, is_on: Bool) {
   claim @stage == if old @stage is :paying { @stage_with(@purse) } else { old @stage }
 
   @rounds_cash = is_on
-  if @stage is :paying { @pay_if_able() }
+  @leave_counter_if_unable_to_pay()
 }
 
 // A saved trip, as she finds it. An older page let her go to pay with too little for the till.
@@ -557,6 +576,6 @@ pub fn Shop.resumed(take self) -> Shop {
   claim result.stage == if @stage is :paying { @stage_with(@purse) } else { @stage }
 
   var shop = self
-  if shop.stage is :paying { shop.pay_if_able() }
+  shop.leave_counter_if_unable_to_pay()
   shop
 }

@@ -25,6 +25,7 @@ pub live has_prices_to_check = @places.any(place => place.price_to_check is not 
 pub live total = @now.shelf.total()
 pub live bar_total = @now.bar_total()
 pub live is_too_much = @now.is_too_much()
+pub live is_too_much_only_in_cash = @now.is_too_much_only_in_cash()
 pub live money = @now.purse.money()
 
 // A tab that's asleep doesn't hear of other tabs' changes, and mustn't wake up asking for old
