@@ -1,5 +1,5 @@
-import test_tabs
-import ./helpers { counted_sample, faces, load, open_setup, saved_trip, shopping_for }
+import test_tabs { BrowserTab, css }
+import ./helpers { counted_sample, faces, load, open_setup, priced, saved_trip, shopping_for }
 import ./shop { Shop }
 
 with test_tabs
@@ -49,7 +49,7 @@ fn newer_than(shown: Shop) -> List<Shop> {
 }
 
 // Presses a button that was drawn for `shown`, once for each newer trip and once with none.
-fn expect_it_acts_only_on(tab: test_tabs.BrowserTab, shown: Shop, button: Str) {
+fn expect_it_acts_only_on(tab: BrowserTab, shown: Shop, button: Str) {
   for newer in newer_than(shown) {
     load(tab, newer)
     up_to_date = tab.screen()
@@ -98,4 +98,43 @@ test "each of the purse's buttons acts on the purse that it was drawn for, and o
   ] {
     expect_it_acts_only_on(tab, shown, button)
   }
+}
+
+test "a place is saved onto the newest trip, even in a tab that's out of date" {
+  tab = shopping_for([])
+  open_setup(tab)
+  tab.click("Change Apple")
+  tab.type("Price ($)", "0.65")
+  var elsewhere = after(without_quarters(), [:add(1)])
+  load(tab, elsewhere, is_heard: false)
+  tab.click("Save")
+  _ = elsewhere.stock(0, Item { name: "Apple", symbol: :apple, tint: :red, price: 65 })
+  expect saved_trip(tab) == elsewhere
+}
+
+test "a change to the purse is taken though the shelf is out of date, and the other way round" {
+  tab = shopping_for([])
+  load(tab, priced(counted_sample(), 0, 65))
+  open_setup(tab)
+  newer_shelf = after(saved_trip(tab), [:add(1)])
+  load(tab, newer_shelf, is_heard: false)
+  tab.click("One more $5 bill")
+  expect saved_trip(tab) == recounted(newer_shelf, :count(500, 1))
+
+  var newer_purse = recounted(saved_trip(tab), :count(25, 0))
+  load(tab, newer_purse, is_heard: false)
+  tab.click("Back to usual")
+  newer_purse.change_prices(:back_to_usual)
+  expect saved_trip(tab) == newer_purse
+}
+
+test "a place that's refused isn't saved, so it can't fail to be" {
+  tab = shopping_for([])
+  tab.set_storage_full(true)
+  open_setup(tab)
+  for label in ["Change Banana", "Picture: Apple", "Save", "Cancel", "Back to shopping"] {
+    tab.click(label)
+  }
+
+  expect tab.texts(css(".set-up")) == ["Set up"]
 }
