@@ -4,6 +4,7 @@ import widgets/dialog
 import ./cashier_form { CashierForm }
 import ./choose_screen { ChooseScreen }
 import ./help { Help }
+import ./her_taps
 import ./her_words
 import ./messages { Messages }
 import ./pay_screen { DoneScreen, PayScreen }
@@ -33,6 +34,9 @@ claim never uses shop.Shop.change_prices except [SetupScreen]
 claim never uses shop.Shop.change_purse except [SetupScreen]
 claim never uses shop.Shop.set_rounding except [SetupScreen]
 
+// None of her taps skips the wait for a pause.
+claim never uses trip.tap except [her_taps.change_trip]
+
 // Only the cashier's form says what's different today.
 claim never uses shop.Shop.correct except [CashierForm]
 
@@ -55,7 +59,7 @@ view Page() {
 
   fn close_gate() {
     @side = :hers
-    trip.settle()
+    her_taps.ignore_until_pause()
   }
 
   <div class="app light">
@@ -125,7 +129,7 @@ view LostSetup() {
 
   fn close() {
     @is_read = true
-    trip.settle()
+    her_taps.ignore_until_pause()
   }
 
   if not @is_read {

@@ -1,5 +1,6 @@
 // Each thing has a spot of its own in the basket, so taking one out never shifts another.
 import icons { Icon }
+import ./her_taps
 import ./picture { Picture }
 import ./price_mark { PriceMark, mark_in_words }
 import ./trip
@@ -17,7 +18,7 @@ pub view BasketView() {
               class.marked={place.today.price is not none}
               aria-label="Take out {item.name}"
               aria-description="{place.chosen} in the basket{mark_in_words(place.today)}"
-              on.click={trip.tap(:take_out(at))}
+              on.click={her_taps.change_trip(:take_out(at))}
             >
               <Picture
                 symbol={item.symbol}

@@ -1,5 +1,6 @@
 // Where the cashier says that a price is different today, or that something is sold out.
 import widgets/dialog
+import ./her_taps
 import ./item { Item, read_price, write_price }
 import ./picture { Picture }
 import ./shelf { Correction }
@@ -41,10 +42,12 @@ pub view CashierForm(on.close) {
       corrections[row.at] = Correction { price, is_sold_out: row.is_sold_out }
     }
 
-    if trip.correct(corrections) {
-      on.close()
-    } else {
+    // If she has paid in another tab, catching up takes this form away without closing it.
+    her_taps.ignore_until_pause()
+    if trip.correct(corrections) is :dropped {
       @problem = "This list has just changed. Please check it, and try again."
+    } else {
+      on.close()
     }
   }
 

@@ -3,9 +3,9 @@ import icons { Icon }
 import widgets/dialog
 import ./cashier_form { CashierForm }
 import ./fitted { Fitted }
+import ./her_taps
 import ./her_words
 import ./setup_screen { Gate }
-import ./trip
 
 const question = "I need help, please. Is a price different, or is something sold out?"
 
@@ -15,17 +15,16 @@ pub view Help() {
   var step = Step.closed
 
   fn ask() {
-    if not trip.look_elsewhere() { return }
     @step = :note
     her_words.say_aloud(question)
   }
 
   fn close() {
     @step = :closed
-    trip.settle()
+    her_taps.ignore_until_pause()
   }
 
-  <button class="plain help" on.click={ask()}>
+  <button class="plain help" on.click={her_taps.change_screen(() => ask())}>
     <Icon name={icons.message_circle_question_mark}/>"Help"
   </button>
   match @step {

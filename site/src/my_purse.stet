@@ -2,6 +2,7 @@ import browser
 import icons { Icon }
 import ./card_grid { Room }
 import ./coins { Coin, Coins, size_of }
+import ./her_taps
 import ./purse_layout { Kind }
 import ./trip
 
@@ -13,7 +14,11 @@ pub view MyPurse() {
     } else {
       <Contents/>
     }
-    <button class="primary big" disabled={trip.total == 0} on.click={trip.move_on(:go_to_pay)}>
+    <button
+      class="primary big"
+      disabled={trip.total == 0}
+      on.click={her_taps.change_trip_and_screen(:go_to_pay)}
+    >
       <Icon name={icons.hand_coins}/>"Go and pay"
     </button>
   </section>

@@ -3,6 +3,7 @@
 import icons { Icon }
 import ./coins { Coins }
 import ./fitted { Fitted }
+import ./her_taps
 import ./money { Currency }
 import ./paying { Payment, likely_change }
 import ./picture { Picture }
@@ -37,7 +38,7 @@ pub view PayScreen(payment: Payment) {
   }
 
   fn turn() {
-    if trip.look_elsewhere() { @is_at_request = not @is_at_request }
+    her_taps.change_screen(() => { @is_at_request = not @is_at_request })
   }
 
   <div class="pay" class.both={@has_room}>
@@ -49,7 +50,10 @@ pub view PayScreen(payment: Payment) {
       </section>
     }
     <footer>
-      <button class="big" on.click={if @shows_coins { trip.move_on(:go_back) } else { turn() }}>
+      <button
+        class="big"
+        on.click={if @shows_coins { her_taps.change_trip_and_screen(:go_back) } else { turn() }}
+      >
         <Icon name={icons.arrow_left}/>
         if not @shows_coins { <Icon name={icons.hand_coins}/> }
         "Back"
@@ -57,7 +61,7 @@ pub view PayScreen(payment: Payment) {
       if @shows_request { <SayIt payment={payment}/> }
       <button
         class="primary big"
-        on.click={if @shows_request { trip.move_on(:hand_over) } else { turn() }}
+        on.click={if @shows_request { her_taps.change_trip_and_screen(:hand_over) } else { turn() }}
       >
         if @shows_request {
           <Icon name={icons.check}/>"I paid"
@@ -91,14 +95,18 @@ pub view DoneScreen(receipt: Receipt) {
             }
           </ul>
         </Fitted>
-        <button class="primary big" on.click={trip.move_on(:empty_basket)}>
+        <button class="primary big" on.click={her_taps.change_trip_and_screen(:empty_basket)}>
           <Icon name={icons.shopping_basket}/>"Empty my basket"
         </button>
       </section>
       if receipt.change is some(change) { <Change currency={receipt.currency} change={change}/> }
     </div>
     <footer>
-      <button class="big" disabled={receipt.purse_before is none} on.click={trip.move_on(:go_back)}>
+      <button
+        class="big"
+        disabled={receipt.purse_before is none}
+        on.click={her_taps.change_trip_and_screen(:go_back)}
+      >
         <Icon name={icons.arrow_left}/>"Not paid yet"
       </button>
     </footer>

@@ -1,6 +1,7 @@
 import browser
 import icons { Icon }
 import ./card_grid { Grid, Room }
+import ./her_taps
 import ./picture { Picture }
 import ./piles { Pile }
 import ./shelf { Thing }
@@ -82,7 +83,11 @@ view Way(way: List<Pile>) {
   live things = trip.now.shelf.things_in(way)
   live words = @things.map(thing => "{thing.count} {thing.item.name}").join(" and ")
 
-  <button class="plain way" aria-label="Put back {@words}" on.click={trip.move_on(:put_back(way))}>
+  <button
+    class="plain way"
+    aria-label="Put back {@words}"
+    on.click={her_taps.change_trip_and_screen(:put_back(way))}
+  >
     <span class="things">
       for i, Thing { item, count, is_sold_out } in @things key i {
         <span class="thing">

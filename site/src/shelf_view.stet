@@ -1,3 +1,4 @@
+import ./her_taps
 import ./her_words
 import ./item { Item }
 import ./picture { Picture }
@@ -7,7 +8,7 @@ import ./trip
 
 // The name is said only if the tap was taken, so that what she hears is what happened.
 fn choose(at: Position, name: Str) {
-  if trip.tap(:add(at)) { her_words.say_aloud(name) }
+  if her_taps.change_trip(:add(at)) { her_words.say_aloud(name) }
 }
 
 pub view ShelfView() {

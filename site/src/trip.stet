@@ -1,11 +1,10 @@
 // The trip as it stands. It's saved at every change, so a reload never costs her the basket.
+// Other tabs share the save, so each change begins by catching up with them.
 import storage
 import ./item { Item }
 import ./sample
 import ./shelf { Correction, Position, Refusal }
 import ./shop { PriceChange, PurseChange, Shop, Tap }
-
-const settling_time = 600ms
 
 live saved = storage.slot("picture-basket", sample.shop(), area: :unsent, shows_notice: false)
 
@@ -28,100 +27,68 @@ pub live is_too_much = @now.is_too_much()
 pub live is_too_much_only_in_cash = @now.is_too_much_only_in_cash()
 pub live money = @now.purse.money()
 
+// The part of the trip that someone was going by when they asked for a change. If the screen had
+// missed another tab's change to that part, theirs is dropped.
+pub type Basis = whole_trip | shelf | purse | nothing
+
+pub type Freshness = was_current | was_stale
+pub type Outcome = changed | unchanged | dropped
+
 // A tab that's asleep doesn't hear of other tabs' changes, and mustn't wake up asking for old
 // coins.
-task catch_up {
+task catch_up_on_waking {
   loop {
     await Window.wait_for(["visibilitychange"])
-    @saved.read_again()
+    catch_up(:nothing)
   }
 }
 
-// Returns whether it changed the trip.
-pub fn tap(what: Tap) -> ignorable Bool {
-  if not is_tap_taken() { return false }
+// Rereads the save, which puts the newest trip on the screen, and says how that part of it stood.
+pub fn catch_up(basis: Basis) -> ignorable Freshness {
   shown = copy @now
-  var next = copy shown
-  next.tap(what)
-  @saved.set(next)
-  next != shown
-}
-
-// A tap means what was on her screen, so if another tab has saved a different trip, she's shown
-// that instead.
-fn is_tap_taken() -> Bool {
-  shown = copy @now
-  if newest() == shown and not settle.running { return true }
-  settle()
-  false
-}
-
-// For a tap that changes her screen, and not the trip. Returns whether to act on it.
-pub fn look_elsewhere() -> Bool {
-  is_taken = is_tap_taken()
-  settle()
-  is_taken
-}
-
-// For a tap that changes what's under her finger.
-pub fn move_on(what: Tap) {
-  tap(what)
-  settle()
-}
-
-// Her taps are ignored until she pauses, so that a run of them can't land on something that she
-// hasn't seen yet.
-pub action settle() {
-  restart if running
-
-  await sleep(settling_time)
-}
-
-// Returns false, having changed nothing, if the form was drawn from a shelf that's out of date.
-pub fn correct(corrections: Map<Int, Correction>) -> Bool {
-  settle()
-  shown = copy @now.shelf
-  var next = newest()
-  if next.shelf != shown { return false }
-  next.correct(corrections)
-  @saved.set(next)
-  true
-}
-
-pub fn stock(at: Position, item: Item?) -> Refusal? {
-  var next = newest()
-  if next.stock(at, item) is some(refusal) { return refusal }
-  @saved.set(next)
-  none
-}
-
-// As with a tap, this does nothing to a purse that isn't the one on the screen.
-pub fn change_purse(change: PurseChange) {
-  shown = copy @now.purse
-  var next = newest()
-  if next.purse != shown { return }
-  next.change_purse(change)
-  @saved.set(next)
-}
-
-// Nor does this to a shelf that isn't the one on the screen.
-pub fn change_prices(change: PriceChange) {
-  shown = copy @now.shelf
-  var next = newest()
-  if next.shelf != shown { return }
-  next.change_prices(change)
-  @saved.set(next)
-}
-
-// The switch means the same whatever the trip, so it's taken even in a tab that's out of date.
-pub fn set_rounding(is_on: Bool) {
-  var next = newest()
-  next.set_rounding(is_on)
-  @saved.set(next)
-}
-
-// Changes start from this, since the slot's own `change` would start from the sample's coins.
-fn newest() -> Shop {
   @saved.read_again()
-  @now
+  is_same = match basis {
+    :whole_trip => @now == shown
+    :shelf => @now.shelf == shown.shelf
+    :purse => @now.purse == shown.purse
+    :nothing => true
+  }
+
+  if is_same { :was_current } else { :was_stale }
+}
+
+// Changes the newest trip and saves it, unless `change` fails. The slot's own `change` wouldn't do,
+// since after a lost save it would start from the sample's coins.
+fn update<E>(basis: Basis, change: fn(edit Shop) fails E) -> ignorable Outcome fails E {
+  if catch_up(basis) is :was_stale { return :dropped }
+  var next = copy @now
+  change(edit next)
+  outcome: Outcome = if next == @now { :unchanged } else { :changed }
+  @saved.set(next)
+  outcome
+}
+
+// Her screens reach this through her_taps.stet.
+pub fn tap(what: Tap) -> Outcome { update(:whole_trip, it => it.tap(what)) }
+
+pub fn correct(corrections: Map<Int, Correction>) -> Outcome {
+  update(:shelf, it => it.correct(corrections))
+}
+
+pub fn change_prices(change: PriceChange) { update(:shelf, it => it.change_prices(change)) }
+
+pub fn change_purse(change: PurseChange) { update(:purse, it => it.change_purse(change)) }
+
+// The switch means the same whatever the trip.
+pub fn set_rounding(is_on: Bool) { update(:nothing, it => it.set_rounding(is_on)) }
+
+// The editor gives a whole thing, and the newest trip refuses one that doesn't suit it.
+pub fn stock(at: Position, item: Item?) -> Refusal? {
+  _ = update(:nothing, it => {
+    if it.stock(at, item) is some(refusal) { fail refusal }
+  }) catch refusal {
+    return refusal
+  }
+
+  none
 }

@@ -1,23 +1,25 @@
 import test_tabs { BrowserTab, css }
-import ./helpers { counted_sample, faces, load, open_setup, priced, saved_trip, shopping_for }
+import ./helpers {
+  counted_sample, faces, load, move_on, open_setup, priced, saved_trip, shopping_for,
+}
 import ./shop { Shop }
 
 with test_tabs
 
 test "a tab that missed a grown-up's count doesn't take coins that she wasn't shown" {
   tab = shopping_for(["Apple"])
-  helpers.move_on(tab, "Go and pay")
+  move_on(tab, "Go and pay")
   var elsewhere = saved_trip(tab)
   elsewhere.change_purse(:count(25, 0))
   load(tab, elsewhere, is_heard: false)
   expect faces(tab, ".give") == "25¢ 25¢ 10¢"
-  helpers.move_on(tab, "I paid")
+  move_on(tab, "I paid")
   expect saved_trip(tab) == elsewhere and faces(tab, ".give") == "$1"
 }
 
 test "a tab that was asleep shows the coins that she has now, before she taps anything" {
   tab = shopping_for(["Apple"])
-  helpers.move_on(tab, "Go and pay")
+  move_on(tab, "Go and pay")
   var elsewhere = saved_trip(tab)
   elsewhere.change_purse(:count(25, 0))
   tab.hide()
@@ -55,12 +57,12 @@ fn expect_it_acts_only_on(tab: BrowserTab, shown: Shop, button: Str) {
     up_to_date = tab.screen()
     load(tab, shown)
     load(tab, newer, is_heard: false)
-    helpers.move_on(tab, button)
+    move_on(tab, button)
     expect saved_trip(tab) == newer and tab.screen() == up_to_date
   }
 
   load(tab, shown)
-  helpers.move_on(tab, button)
+  move_on(tab, button)
   expect saved_trip(tab) != shown
 }
 
