@@ -1,6 +1,7 @@
 // How the put-back cards are laid out. Their corner of the screen can't grow, since that would move
 // her pictures, and she might never think to scroll it. So the cards shrink to fit, and if that
 // would make them too small, they come a page at a time. All lengths are in CSS pixels.
+import ./room { Room }
 import ./shelf { place_count }
 
 pub const gap = 6
@@ -8,8 +9,6 @@ pub const card_edge = 3
 pub const arrow_width = 24
 pub const more_button_width = 52
 const largest_picture = 72
-
-pub data Room { width: Size, height: Size }
 
 // A page has `columns` by `rows` cards, and a card has `across` by `down` pictures.
 pub data Grid { picture: Int, across: Int, down: Int, columns: Int, rows: Int }

@@ -10,8 +10,8 @@
 h2 { margin: 0; color: var(--primary); font-size: clamp(0.95rem, 2.8vmin, 1.35rem) }
 p { flex: 1; align-content: center; margin: 0; line-height: 1.2; text-align: center }
 
-/* The room is measured, so what's in it mustn't change its size. purse_layout.stet gives the scale. */
-.contents { display: grid; flex: 1; align-content: center; contain: size }
+/* purse_layout.stet gives the scale. */
+.contents { display: grid; align-content: center }
 .kinds { display: flex; flex-wrap: wrap; align-items: end; justify-content: center; gap: calc(var(--mm) * 3) }
 .kind { display: grid; justify-items: center }
 

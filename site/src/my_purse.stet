@@ -1,9 +1,9 @@
-import browser
 import icons { Icon }
-import ./card_grid { Room }
 import ./coins { Coin, Coins, size_of }
 import ./her_taps
+import ./measured { Measured }
 import ./purse_layout { Kind }
+import ./room { Room }
 import ./trip
 
 pub view MyPurse() {
@@ -33,21 +33,11 @@ view Contents() {
     Kind { width, height, count: pile.count }
   })
 
-  // The browser rounds these lengths, perhaps upward.
-  fn measure(element: HTMLElement) {
-    @room = Room {
-      width: max(0, element.client_width - 1),
-      height: max(0, element.client_height - 1),
-    }
-  }
+  // Coins wrap by themselves, so a room that was rounded up could push one onto another row.
+  live sure_room = Room { width: max(0, @room.width - 1), height: max(0, @room.height - 1) }
 
-  fn keep_measuring(element: HTMLElement) {
-    measure(element)
-    ResizeObserver(_ => measure(element)).observe(element)
-  }
-
-  <div class="contents" on.mount={keep_measuring(element)}>
-    if purse_layout.arrange(@kinds, @room) is some(layout) {
+  <Measured class="contents" room={edit @room}>
+    if purse_layout.arrange(@kinds, @sure_room) is some(layout) {
       <div
         style.--mm="{F64(layout.scale) / 100.0}px"
         style.--count-width="{purse_layout.count_width}"
@@ -67,5 +57,5 @@ view Contents() {
         }
       </div>
     }
-  </div>
+  </Measured>
 }

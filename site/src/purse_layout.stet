@@ -1,6 +1,6 @@
 // How "My purse" is laid out. Like the put-back cards, it can neither grow nor scroll. A length is
 // in millimeters of real coin, and a scale is how many pixels a hundred of those are drawn as.
-import ./card_grid { Room }
+import ./room { Room }
 
 // coins.css and my_purse.css leave this between coins.
 const gap = 3

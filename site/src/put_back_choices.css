@@ -11,8 +11,7 @@
 
 h2 { margin: 0; color: var(--amber); font-size: clamp(0.95rem, 2.8vmin, 1.35rem) }
 
-/* The room is measured, so what's in it mustn't change its size. card_grid.stet gives the lengths. */
-.room { flex: 1; contain: size }
+/* card_grid.stet gives the lengths. */
 .cards { display: flex; justify-content: space-between; height: 100% }
 
 .ways {

@@ -1,9 +1,10 @@
-import browser
 import icons { Icon }
-import ./card_grid { Grid, Room }
+import ./card_grid { Grid }
 import ./her_taps
+import ./measured { Measured }
 import ./picture { Picture }
 import ./piles { Pile }
+import ./room { Room }
 import ./shelf { Thing }
 import ./trip
 
@@ -12,15 +13,6 @@ pub view PutBackChoices() {
 
   live ways = trip.now.ways_to_put_back()
   live most_pictures = @ways.map(way => trip.now.shelf.things_in(way).size).max() else 0
-
-  fn measure(element: HTMLElement) {
-    @room = Room { width: element.client_width, height: element.client_height }
-  }
-
-  fn keep_measuring(element: HTMLElement) {
-    measure(element)
-    ResizeObserver(_ => measure(element)).observe(element)
-  }
 
   <section class="put-back" aria-labelledby="put-back-title">
     <h2 id="put-back-title" class.telling={trip.has_sold_out or trip.is_too_much_only_in_cash}>
@@ -32,11 +24,11 @@ pub view PutBackChoices() {
         "Too much. I can put back…"
       }
     </h2>
-    <div class="room" on.mount={keep_measuring(element)}>
+    <Measured room={edit @room}>
       if card_grid.arrange(@ways.size, @most_pictures, @room) is some(grid) {
         <Cards ways={@ways} grid={grid}/>
       }
-    </div>
+    </Measured>
   </section>
 }
 
