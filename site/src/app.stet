@@ -3,12 +3,13 @@ import site
 import widgets/dialog
 import ./cashier_form { CashierForm }
 import ./choose_screen { ChooseScreen }
+import ./gate { Gate }
 import ./help { Help }
 import ./her_taps
 import ./her_words
 import ./messages { Messages }
 import ./pay_screen { DoneScreen, PayScreen }
-import ./setup_screen { Gate, SetupScreen }
+import ./setup_screen { SetupScreen }
 import ./shop
 import ./trip
 import ./voice { BrowserVoice, Voice }

@@ -3,9 +3,9 @@ import icons { Icon }
 import widgets/dialog
 import ./cashier_form { CashierForm }
 import ./fitted { Fitted }
+import ./gate { Gate }
 import ./her_taps
 import ./her_words
-import ./setup_screen { Gate }
 
 const question = "I need help, please. Is a price different, or is something sold out?"
 
