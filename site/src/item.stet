@@ -73,14 +73,14 @@ pub data Item { name: Text, symbol: Symbol, tint: Tint, price: Price }
 pub Item is Json
 
 // Whether she would take the two for the same thing, whatever they cost.
-pub fn Item.looks_like(self, other: Item) -> Bool {
+pub fn Item.is_same_but_for_price(self, other: Item) -> Bool {
   // Shop.stock's claim relies on this, so nothing but the price may be left out of it.
   claim result == (Item { ..self, price: other.price } == other)
 
   @name == other.name and @symbol == other.symbol and @tint == other.tint
 }
 
-// She chooses by picture, so she couldn't tell two such things apart, whatever they're called.
-pub fn Item.is_drawn_like(self, other: Item) -> Bool {
+// No two things on the shelf may look alike. She chooses by picture, so their names don't count.
+pub fn Item.looks_like(self, other: Item) -> Bool {
   @symbol == other.symbol and @tint == other.tint
 }

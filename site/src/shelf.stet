@@ -239,7 +239,7 @@ pub spec fn Shelf.shows(self, at: Int, item: Item) -> Bool {
 pub fn Shelf.stock(edit self, at: Position, item: Item?) -> Refusal? {
   if @places[at].chosen > 0 and @places[at].item is some(hers) {
     replacement = item else return Refusal.in_her_basket
-    if not replacement.looks_like(hers) { return Refusal.in_her_basket }
+    if not replacement.is_same_but_for_price(hers) { return Refusal.in_her_basket }
   }
 
   if item is some(new) and @new_twin(at, new) is some(twin) { return Refusal.twin(twin) }
@@ -249,9 +249,9 @@ pub fn Shelf.stock(edit self, at: Position, item: Item?) -> Refusal? {
 
 // An older shelf may have twins already, and a change that keeps a thing's looks makes no new one.
 fn Shelf.new_twin(self, at: Position, item: Item) -> Item? {
-  if @places[at].item is some(present) and present.is_drawn_like(item) { return none }
+  if @places[at].item is some(present) and present.looks_like(item) { return none }
   for place in @places {
-    if place.item is some(other) and other.is_drawn_like(item) { return other }
+    if place.item is some(other) and other.looks_like(item) { return other }
   }
 
   none

@@ -384,7 +384,7 @@ pub fn Shop.stock(edit self, position: Position, item: Item?) -> Refusal? {
   }
 
   claim if @chosen(position) > 0 and (old @shelf).places[position].item is some(hers) {
-    @shelf.places[position].item is some(now) and now.looks_like(hers)
+    @shelf.places[position].item is some(now) and now.is_same_but_for_price(hers)
   } else {
     result is not some(:in_her_basket)
   }
