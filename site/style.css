@@ -14,8 +14,10 @@
   --edge: #e0d5c1;
   --wood: #dcbb8a;
   --dark-wood: #b98f58;
+  --sand: #efe4cf;
   --pale-green: #e2eee4;
   --pale-amber: #fbebcb;
+  --honey: #f4cd87;
   --amber: #87560f;
   --pale-blue: #dfecf7;
   --blue: #2b5d86;

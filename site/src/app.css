@@ -53,28 +53,33 @@ main { display: grid; grid-template-columns: minmax(0, 1fr); outline: none }
   white-space: nowrap;
 }
 
+/* The corner shrinks, to leave room for the title and her steps. "Help" fits its narrower column only
+   because help.css stacks it at this same width. */
 @media (width < 56rem) {
   .corner { grid-template-columns: 2.9rem 3.6rem; gap: 0.3rem }
   .set-up { height: 2.25rem; min-height: 0; padding: 0; border-radius: 0.8rem; font-size: 0.8rem; line-height: 1.1; white-space: normal }
 }
 
+/* Where there's a title, "Practice money" takes its place. */
 @media (width > 47rem) {
   .practice { position: absolute }
   header:has(.practice) h1 { opacity: 0 }
 }
 
 /* A phone has no room for the title, which stays for screen readers. */
-@media (max-width: 47rem) {
+@media (width <= 47rem) {
   h1 { position: absolute; clip-path: inset(50%) }
 }
 
-@media (max-width: 33rem) {
+/* "Practice money" no longer fits between her steps and the corner, so it goes above the steps. */
+@media (width <= 33rem) {
   .practice { position: absolute; top: -2px; padding-block: 0; border-width: 1px; line-height: 1.3 }
   .steps { align-self: end }
   .steps li { padding-block: 0.1em }
 }
 
-@media (max-width: 24rem) {
+/* On a small phone, her steps close up so that they fit beside the corner. */
+@media (width <= 24rem) {
   header { gap: 0.2rem }
   .steps li { padding-inline: 0.25em }
 }

@@ -1,13 +1,9 @@
+/* choose_screen.css gives the tube's height and the font's size, to suit the window. */
 .bar {
   display: grid;
-  grid-template: "figures ." 1.9em "tube spill" clamp(1.9rem, 6vmin, 3.2rem) / minmax(0, 5fr) minmax(0, 1fr);
+  grid-template: "figures ." 1.9em "tube spill" var(--tube-height) / minmax(0, 5fr) minmax(0, 1fr);
   row-gap: 0.2rem;
-  font-size: clamp(0.85rem, 3.4vmin, 1.5rem);
-}
-
-/* In the shortest windows it's as slim as on a small phone, which leaves the height to the shelf. */
-@media (orientation: portrait) and (max-height: 37rem) {
-  .bar { grid-template-rows: 1.9em 1.9rem; font-size: 0.85rem }
+  font-size: var(--bar-font-size);
 }
 
 .figures { grid-area: figures; display: grid; grid-template-columns: 1fr auto 1fr; margin: 0; white-space: nowrap }
@@ -45,6 +41,6 @@
   grid-area: spill;
   margin-block: 3px;
   border-radius: 0 2rem 2rem 0;
-  background: radial-gradient(circle, #e3a94b 22%, transparent 26%) 0 50% / 0.9rem 0.9rem, #f4cd87;
+  background: radial-gradient(circle, #e3a94b 22%, transparent 26%) 0 50% / 0.9rem 0.9rem, var(--honey);
   transition: width 0.5s;
 }

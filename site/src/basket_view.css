@@ -1,7 +1,9 @@
+/* choose_screen.css gives the spots' height, and says whether there's room for the handle. */
 .basket { outline: none }
 
 /* The heading's border is the basket's handle. */
 h2 {
+  display: var(--handle-display);
   width: 56%;
   margin: 0 auto;
   padding-top: 0.3em;
@@ -14,7 +16,6 @@ h2 {
 }
 
 .spots {
-  --spot-height: clamp(2.75rem, 9vmin, 5.5rem);
   position: relative;
   display: grid;
   grid-template: repeat(2, var(--spot-height)) / repeat(6, minmax(0, 1fr));
@@ -64,15 +65,7 @@ h2 {
   background: var(--cream);
 }
 
-@media (orientation: portrait) and (min-width: 44rem) {
+@media (orientation: portrait) and (width >= 44rem) {
   h2 { width: 36% }
   .spots { grid-template: 4rem / repeat(12, minmax(0, 1fr)) }
-}
-
-/* In a short window the handle goes, so that the put-back cards stay in sight. */
-@media (orientation: portrait) and (max-height: 39.5rem),
-  (orientation: portrait) and (min-width: 28rem) and (max-height: 47rem),
-  (max-height: 22.4rem) {
-  h2 { display: none }
-  .spots { --spot-height: 2.5rem }
 }

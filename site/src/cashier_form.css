@@ -30,7 +30,7 @@ label { display: flex; align-items: center; gap: 0.3rem; margin: 0; white-space:
 .price input { flex: none; width: 4.2rem; padding-inline: 0.4rem; font-size: 1rem; font-weight: 700; text-align: right }
 
 /* On a phone the name has a line to itself. */
-@media (max-width: 30rem) {
+@media (width <= 30rem) {
   li { grid-template-columns: auto minmax(0, 1fr) auto; column-gap: 0.4rem }
   li > :global(.picture) { grid-row: span 2 }
   b { grid-column: span 2 }

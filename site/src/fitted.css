@@ -7,7 +7,6 @@
 /* Scrolling stops at a whole pixel, which could leave a sliver of the last row hidden. */
 .content { padding-bottom: 1px }
 
-/* It has the color of the put-back cards' "More". */
 .more {
   display: flex;
   flex: none;
@@ -17,7 +16,7 @@
   height: clamp(2rem, 6vmin, 2.75rem);
   min-height: 0;
   border-radius: 0.7rem;
-  background: #f4cd87;
+  background: var(--honey);
   color: var(--ink);
   font-size: 1.1rem;
   font-weight: 700;

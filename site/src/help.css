@@ -32,10 +32,11 @@ p { margin: 0; font-size: calc(0.75rem + 0.75rem * var(--fit)); line-height: 1.3
 .question { margin-top: 0.5em; font-size: calc(1rem + 1rem * var(--fit)); font-weight: 700 }
 footer { display: flex; flex-wrap: wrap; justify-content: space-between; gap: var(--gutter); margin: 0 }
 
+/* At this same width, app.css narrows its column. */
 @media (width < 56rem) {
   .help { flex-direction: column; gap: 0; font-size: 0.85rem; line-height: 1 }
 }
 
-@media (max-width: 24rem) {
+@media (width <= 24rem) {
   footer .big { flex: auto; min-width: 0; white-space: normal }
 }

@@ -22,7 +22,7 @@
 .swatch { display: block; height: 2rem; border-radius: 0.45rem }
 .clear { margin-right: auto }
 
-@media (max-width: 30rem) {
+@media (width <= 30rem) {
   .symbols { grid-template-columns: repeat(6, minmax(0, 1fr)) }
 }
 

@@ -27,12 +27,12 @@ p { flex: 1; align-content: center; margin: 0; line-height: 1.2; text-align: cen
   text-align: center;
 }
 
-@media (max-height: 40rem), (max-width: 30rem) {
+@media (height <= 40rem), (width <= 30rem) {
   h2 { display: none }
 }
 
 /* A short panel has its button at the side, which leaves the coins its whole height. */
-@container (max-height: 8rem) {
+@container (height <= 8rem) {
   .my-purse { flex-direction: row; gap: 0.4rem }
   h2 { display: none }
   button.big { flex-direction: column; gap: 0.1em; padding: 0 0.45em; font-size: 0.95rem }

@@ -22,7 +22,7 @@ footer { display: flex; flex-wrap: wrap; grid-column: 1 / -1; justify-content: s
 .give :global(.coins) { --mm: calc(1px + (clamp(2.6px, 0.52vmin, 4.6px) - 1px) * var(--fit)) }
 .change :global(.coins) { --mm: calc(1px + (clamp(1.8px, 0.33vmin, 3px) - 1px) * var(--fit)) }
 
-.change { background: #efe4cf }
+.change { background: var(--sand) }
 .change.due { flex: 1 }
 .done .change { align-items: center }
 .change p { margin: 0.4em 0 0; font-size: calc(0.8rem + 0.2rem * var(--fit)); line-height: 1.25; text-align: center }

@@ -47,7 +47,7 @@ h2 { margin: 0; color: var(--amber); font-size: clamp(0.95rem, 2.8vmin, 1.35rem)
   min-height: 0;
   padding: 0;
   border-radius: 0.9rem;
-  background: #f4cd87;
+  background: var(--honey);
   color: var(--ink);
   font-size: 16px;
   font-weight: 700;
@@ -72,7 +72,7 @@ h2 { margin: 0; color: var(--amber); font-size: clamp(0.95rem, 2.8vmin, 1.35rem)
 }
 
 /* A phone on its side needs the heading's room for the cards. The bar still says "too much". */
-@media (max-height: 30rem) {
+@media (height <= 30rem) {
   h2 { position: absolute; clip-path: inset(50%) }
 
   /* Nothing else says "Sold out" or "in cash", so such a heading becomes a tab on the corner's top edge. */

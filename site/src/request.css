@@ -18,7 +18,7 @@ li { display: flex; align-items: center; gap: 0.5em }
 li span { margin-left: auto; white-space: nowrap }
 
 /* On a phone held sideways, the sums go beside her things. */
-@media (max-height: 30rem) and (min-width: 33rem) {
+@media (height <= 30rem) and (width >= 33rem) {
   .request { grid-template-columns: minmax(0, 1fr) 12em; gap: 0.3em 1em }
   .greeting, .ask { grid-column: 1 / -1 }
   ul { grid-row: span 2; align-self: start }
@@ -26,6 +26,6 @@ li span { margin-left: auto; white-space: nowrap }
 }
 
 /* A narrow window has no room for it between the other two buttons. */
-@media (max-width: 30rem) {
+@media (width <= 30rem) {
   .say-it { order: -1; width: 100% }
 }

@@ -25,6 +25,6 @@ section > p { margin: -0.7rem 0 0; color: var(--muted-foreground) }
   font-size: 1.6rem;
 }
 
-@media (min-width: 56rem) {
+@media (width >= 56rem) {
   .setup { grid-template-columns: repeat(2, minmax(0, 1fr)) }
 }

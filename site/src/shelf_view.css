@@ -7,7 +7,7 @@
   border-radius: 1.1rem 1.1rem 0.4rem 0.4rem;
   background:
     linear-gradient(to top, var(--dark-wood) 1.5%, var(--wood) 1.5% 6%, transparent 6%) 0 0 / 100% 33.334%,
-    #efe4cf;
+    var(--sand);
 }
 
 .place { margin: 2cqh 1cqw }
@@ -49,9 +49,9 @@
 
 /* On a small phone, or in a small square window, the price becomes a tag in the corner, which
    leaves the room to the picture. */
-@media (max-width: 30rem) and (max-height: 47rem),
-  (max-height: 30rem),
-  (orientation: portrait) and (min-aspect-ratio: 3 / 4) and (max-height: 50rem) {
+@media (width <= 30rem) and (height <= 47rem),
+  (height <= 30rem),
+  (orientation: portrait) and (min-aspect-ratio: 3 / 4) and (height <= 50rem) {
   .price {
     position: absolute;
     top: -0.5em;
