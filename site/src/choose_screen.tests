@@ -1,10 +1,13 @@
 import random
 import test_tabs { BoundingBox, BrowserTab, css, open_tab, wait }
 import ./helpers {
-  card_labels, counted_sample, figures, is_inside, load, marked, move_on, open_setup, priced,
-  rounding, saved_trip, screens, shopping_for, sold_out, window_of, with_coins,
+  card_labels, counted_sample, figures, load, marked, move_on, open_setup, priced, rounding,
+  saved_trip, shopping_for, sold_out, with_coins,
 }
 import ./item { Item, Symbol, max_name_length }
+import ./layout_helpers {
+  are_clear_of, are_inside, can_make_out, is_inside, is_one_screenful, resize_to, screens,
+}
 import ./purse { Purse }
 import ./sample
 import ./shelf { Shelf, Thing, place_count }
@@ -183,16 +186,14 @@ test "no picture moves for empty places, long names or large amounts" {
 
 // The cards' heading covers no button, and isn't clipped away, or it couldn't be clicked.
 fn expect_heading(tab: BrowserTab, words: Str) {
-  heading = tab.bounding_box(css("h2", text: words))
-  expect not tab.bounding_boxes(css("button")).any(button => button.overlaps(heading))
+  expect are_clear_of(tab, css("h2", text: words), css("button"))
   tab.click(css(".put-back h2"))
 }
 
 test "no picture moves for today's changes, and her corner says what's wrong without scrolling" {
   set_time_limit(240s)
-  (width, height) = screens[each(0..screens.size)]
   tab = open_tab("/")
-  tab.resize(width, height)
+  window = resize_to(tab, screens[each(0..screens.size)])
   homes = find_homes(tab)
   var changed = saved_trip(tab)
   for at in 0..place_count {
@@ -202,39 +203,33 @@ test "no picture moves for today's changes, and her corner says what's wrong wit
 
   load(tab, changed)
   expect tab.count(css(".price-mark")) == 2 * 8 and tab.count(css(".basket .cross")) == 6
-  expect pictures(tab) == homes and not tab.overflows_horizontally(css("html"))
-  for part in tab.bounding_boxes(css("html, .app, section, button, .put-back h2")) {
-    expect is_inside(part, window_of(width, height))
-  }
-
+  expect pictures(tab) == homes and is_one_screenful(tab, window)
+  expect are_inside(tab, css(".put-back h2"), window)
   expect_heading(tab, "Sold out. I can put back…")
 }
 
 test "no picture moves when it's too much in cash, and she can see the spill, the reason and the card" {
   set_time_limit(240s)
-  (across, down) = screens[each(0..screens.size)]
   tab = open_tab("/")
-  tab.resize(across, down)
+  window = resize_to(tab, screens[each(0..screens.size)])
   homes = find_homes(tab)
   load(tab, rounding(with_coins([(25, 3), (10, 2), (1, 4)])))
   tab.click("Add Chips")
   expect width(tab, ".spill") == "15%"
   expect_all_at_home(tab, homes)
-  expect is_inside(tab.bounding_box("Put back 1 Chips"), window_of(across, down))
-  expect is_inside(tab.bounding_box(css(".put-back h2")), window_of(across, down))
+  expect are_inside(tab, "Put back 1 Chips", window)
+  expect are_inside(tab, css(".put-back h2"), window)
   expect_heading(tab, "Too much in cash. I can put back…")
 }
 
 test "no picture moves when practice ends, and her basket keeps what's in it" {
   set_time_limit(240s)
-  (width, height) = screens[each(0..screens.size)]
   tab = open_tab("/")
-  tab.resize(width, height)
+  window = resize_to(tab, screens[each(0..screens.size)])
   homes = find_homes(tab)
-  label = tab.bounding_box(css("p", text: "Practice money"))
-  expect is_inside(label, window_of(width, height))
-  expect not tab.bounding_boxes(css(".steps, header button, main"))
-    .any(other => other.overlaps(label))
+  label = css("p", text: "Practice money")
+  expect are_inside(tab, label, window)
+  expect are_clear_of(tab, label, css(".steps, header button, main"))
 
   open_setup(tab)
   for button in ["Count her real purse", "Back to shopping"] { tab.click(button) }
@@ -277,12 +272,10 @@ test "no picture has moved when she comes back from paying or from the setup" {
   expect_all_at_home(tab, homes)
 }
 
-// Whether, in this window, she can make out the shelf's pictures, and has nothing to scroll to.
-fn is_clear_in(tab: BrowserTab, window: (Int, Int)) -> Bool {
-  tab.resize(window.0, window.1)
-  tab.bounding_boxes(css(".tile .picture")).all(it => min(it.width, it.height) >= 28.0)
-    and tab.bounding_boxes(css("html, .app, section, button"))
-      .all(part => is_inside(part, window_of(window.0, window.1)))
+// It's a question, so that a test can list all the windows in which it fails.
+fn is_clear_in(tab: BrowserTab, size: (Int, Int)) -> Bool {
+  window = resize_to(tab, size)
+  is_one_screenful(tab, window) and can_make_out(tab, css(".tile .picture"))
 }
 
 test "in a nearly square window, she can make out the pictures, and sees each card without scrolling" {

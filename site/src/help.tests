@@ -1,10 +1,11 @@
 import json
 import test_tabs { BrowserTab, css, wait }
 import ./helpers {
-  counted_sample, figures, finished, is_inside, load, move_on, open_form, open_setup, priced,
-  saved_trip, screens, shopping_for, window_of,
+  counted_sample, figures, finished, load, move_on, open_form, open_setup, priced, saved_trip,
+  shopping_for,
 }
 import ./item { Item, max_name_length }
+import ./layout_helpers { are_in_sight, are_inside, are_legible, resize_to, screens }
 import ./sample
 import ./shelf { place_count }
 import ./shop { Tap }
@@ -39,20 +40,10 @@ test "a double tap doesn't close her note, or reach what it was covering" {
   expect figures(tab)[0] == "$0.60"
 }
 
-fn expect_in_sight(tab: BrowserTab, parts: Str, width: Int, height: Int) {
-  boxes = tab.bounding_boxes(css(parts))
-  expect not boxes.is_empty()
-  for i, box in boxes {
-    expect is_inside(box, window_of(width, height))
-    expect not boxes[..i].any(other => other.overlaps(box))
-  }
-}
-
 test "on any screen, \"Help\" is in sight and in one place, and so is all of her note" {
   set_time_limit(240s)
-  (width, height) = screens[each(0..screens.size)]
   tab = shopping_for([])
-  tab.resize(width, height)
+  window = resize_to(tab, screens[each(0..screens.size)])
   home = tab.bounding_box("Help")
   expect min(home.width, home.height) >= 44.0
 
@@ -65,7 +56,7 @@ test "on any screen, \"Help\" is in sight and in one place, and so is all of her
       if shop.stage is :paid(_) { continue }
       load(tab, shop)
       expect tab.bounding_box("Help") == home and not tab.overflows_horizontally(css("html"))
-      expect_in_sight(tab, ".steps, .practice, header button, main", width, height)
+      expect are_in_sight(tab, css(".steps, .practice, header button, main"), window)
     }
   }
 
@@ -77,26 +68,25 @@ test "on any screen, \"Help\" is in sight and in one place, and so is all of her
   longest = json.encode("Wait. ".repeat(33))
   tab.store(:local, "picture-basket-words", `{"greeting":` + longest + "}")
   move_on(tab, "Help")
-  expect_in_sight(tab, "dialog :is(p, button)", width, height)
+  expect are_in_sight(tab, css("dialog :is(p, button)"), window)
   expect not tab.bounding_boxes(css("dialog button")).any(button => button.overlaps(home))
 }
 
 test "on any screen, the form's buttons are in sight, and each of twelve things can be reached" {
   set_time_limit(240s)
-  (width, height) = screens[each(0..screens.size)]
   tab = shopping_for([])
-  tab.resize(width, height)
+  window = resize_to(tab, screens[each(0..screens.size)])
   var full = sample.shop()
   for at in 0..place_count { full.tap(:add(at)) }
   load(tab, full)
   open_form(tab)
-  expect_in_sight(tab, "dialog :is(h2, ul, button)", width, height)
+  expect are_in_sight(tab, css("dialog :is(h2, ul, button)"), window)
   expect not tab.overflows_horizontally(css("dialog ul"))
 
   tab.type("Price of one Ball", "")
   tab.click("Show her")
-  expect_in_sight(tab, "dialog :is(ul, .alert, button)", width, height)
-  expect is_inside(tab.bounding_box("Price of one Ball"), tab.bounding_box(css("dialog ul")))
+  expect are_in_sight(tab, css("dialog :is(ul, .alert, button)"), window)
+  expect are_inside(tab, "Price of one Ball", tab.bounding_box(css("dialog ul")))
   tab.type("Price of one Ball", "1.55")
   for name in tab.texts(css("dialog li b")) { tab.click("Sold out: {name}") }
   wait(1s)
@@ -107,23 +97,12 @@ test "on any screen, the form's buttons are in sight, and each of twelve things 
   expect things.count(thing => thing.is_sold_out) == 12 and things[11].item.price == 155
 }
 
-// These parts are within the window's width, wide enough for what's in them, and clear of each
-// other.
-fn expect_legible(tab: BrowserTab, parts: Str, width: Int) {
-  expect not tab.overflows_horizontally(css(parts))
-  boxes = tab.bounding_boxes(css(parts))
-  for i, box in boxes {
-    expect box.x >= 0.0 and box.x + box.width <= F64(width)
-    expect not boxes[..i].any(other => other.overlaps(box))
-  }
-}
-
 // Lengths go by the text's size, so these are also larger windows with larger text. The least is 16
 // times the text's size.
 fn expect_legible_at_any_width(tab: BrowserTab, groups: [Str]) {
   for width in 256..=512 by 16 {
-    tab.resize(width, 563)
-    for parts in groups { expect_legible(tab, parts, width) }
+    window = resize_to(tab, (width, 563))
+    for parts in groups { expect are_legible(tab, css(parts), window) }
   }
 }
 

@@ -1,18 +1,10 @@
 import json
-import test_tabs { BoundingBox, BrowserTab, css, open_tab, wait }
+import test_tabs { BrowserTab, css, open_tab, wait }
 import ./item { Price }
 import ./piles { Count }
-import ./purse { Purse }
 import ./sample
 import ./shelf { Correction }
 import ./shop { Shop, Tap }
-
-// A laptop, a tablet held both ways, a narrow window, and two phones held both ways. The last two
-// are what's left of a small phone inside a browser's bars.
-pub const screens: List<(Int, Int)> = [
-  (1280, 800), (1024, 768), (768, 1024), (600, 660), (390, 844), (844, 390), (360, 640), (640, 360),
-  (320, 548), (568, 320),
-]
 
 // Puts this trip on the page, as if another tab had saved it.
 pub fn load(tab: BrowserTab, trip: Shop, is_heard: Bool = true) {
@@ -21,17 +13,6 @@ pub fn load(tab: BrowserTab, trip: Shop, is_heard: Bool = true) {
 
 pub fn saved_trip(tab: BrowserTab) -> Shop {
   json.decode<Shop>(tab.stored(:unsent, "picture-basket") else panic("nothing has been saved"))
-}
-
-pub fn window_of(width: Int, height: Int) -> BoundingBox {
-  BoundingBox { x: 0.0, y: 0.0, width: F64(width), height: F64(height) }
-}
-
-pub fn is_inside(inner: BoundingBox, outer: BoundingBox) -> Bool {
-  inner.x >= outer.x
-    and inner.x + inner.width <= outer.x + outer.width
-    and inner.y >= outer.y
-    and inner.y + inner.height <= outer.y + outer.height
 }
 
 // The sample shop, once a grown-up has counted a real purse with the same $4.00.
@@ -143,23 +124,4 @@ pub fn marked(tab: BrowserTab) -> List<Text> {
 
 pub fn card_labels(tab: BrowserTab) -> List<Text> {
   List.filled_by(tab.count(css(".way")), i => tab.name_of(css(".way:nth-child({i + 1})")))
-}
-
-// Every coin of hers is drawn, or else every kind with its count, and nothing is cut off or
-// covered.
-pub fn expect_whole_purse(tab: BrowserTab, hers: Purse) {
-  piles = hers.coins.filter(pile => pile.count > 0).reversed()
-  counts = tab.texts(css(".my-purse .count"))
-  drawn = if counts.is_empty() {
-    piles.flat_map(pile => List.filled(pile.count, pile.value))
-  } else {
-    expect counts == piles.map(pile => "{pile.count}")
-    piles.map(pile => pile.value)
-  }
-
-  expect faces(tab, ".my-purse") == drawn.map(value => hers.currency.face(value)).join(" ")
-  room = tab.bounding_box(css(".my-purse .contents"))
-  expect tab.bounding_boxes(css(".contents :is(.coin, .count)")).all(part => is_inside(part, room))
-  expect tab.bounding_boxes(css(".contents .coin")).all(coin => coin.width >= 12.0)
-  expect not room.overlaps(tab.bounding_box("Go and pay"))
 }

@@ -1,16 +1,13 @@
 import test_tabs { BrowserTab, css, role, wait }
-import ./helpers {
-  is_inside, load, move_on, open_form, open_setup, saved_trip, screens, shopping_for, window_of,
-}
+import ./helpers { load, move_on, open_form, open_setup, saved_trip, shopping_for }
+import ./layout_helpers { are_clear_of, are_inside, resize_to, screens }
 
 with test_tabs
 
 // No message, whether it's the page's or Stet's own, is over a picture, a coin or a button of hers.
 fn expect_nothing_covered(tab: BrowserTab) {
-  hers = tab.bounding_boxes(css(".help, main :is(button, .picture, .coin)"))
-  for message in tab.bounding_boxes(css(".steps, [role=alert], [role=status], [popover], dialog")) {
-    expect not hers.any(part => part.overlaps(message))
-  }
+  hers = css(".help, main :is(button, .picture, .coin)")
+  expect are_clear_of(tab, css(".steps, [role=alert], [role=status], [popover], dialog"), hers)
 }
 
 // She has an apple, and goes on until she's done.
@@ -25,9 +22,8 @@ fn expect_clear_way_to_the_end(tab: BrowserTab) {
 
 test "a failed save shows at once on any screen, and covers and moves nothing of hers" {
   set_time_limit(240s)
-  (width, height) = screens[each(0..screens.size)]
   tab = shopping_for(["Apple"])
-  tab.resize(width, height)
+  window = resize_to(tab, screens[each(0..screens.size)])
   parts = css(".help, main :is(button, .shelves .picture, .basket .picture)")
   homes = tab.bounding_boxes(parts)
   tab.click("Take out Apple")
@@ -35,13 +31,13 @@ test "a failed save shows at once on any screen, and covers and moves nothing of
   tab.click("Add Apple")
   expect_nothing_covered(tab)
   expect tab.bounding_boxes(parts) == homes
-  expect is_inside(tab.bounding_box("Not saved"), window_of(width, height))
+  expect are_inside(tab, "Not saved", window)
   expect not tab.overflows_horizontally("Not saved")
   expect_clear_way_to_the_end(tab)
 
   open_setup(tab, button: "Not saved")
   explanation = css("[role=alert]", showing: "couldn't be saved on this device")
-  expect is_inside(tab.bounding_box(explanation), window_of(width, height))
+  expect are_inside(tab, explanation, window)
 }
 
 // Each way that we know for a message to come unasked, from the page or from Stet.

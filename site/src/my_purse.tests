@@ -1,9 +1,7 @@
 import random
 import test_tabs { css }
-import ./helpers {
-  after_counting, card_labels, expect_whole_purse, faces, figures, is_inside, load, screens,
-  shopping_for, window_of,
-}
+import ./helpers { after_counting, card_labels, faces, figures, load, shopping_for }
+import ./layout_helpers { are_inside, expect_whole_purse, is_inside, resize_to, screens }
 import ./money { Currency }
 import ./purse { Purse }
 import ./sample
@@ -45,11 +43,10 @@ test "on any screen, her purse shows all of her money, with nothing cut off" {
   set_time_limit(240s)
   (width, height) = screens[each(0..screens.size)]
   tab = shopping_for([])
-  tab.resize(width, height)
+  window = resize_to(tab, (width, height))
   expect_whole_purse(tab, sample.shop().purse)
-  panel = tab.bounding_box(css(".my-purse"))
-  expect is_inside(panel, window_of(width, height))
-  expect tab.bounding_boxes(css(".my-purse > *")).all(part => is_inside(part, panel))
+  expect are_inside(tab, css(".my-purse"), window)
+  expect are_inside(tab, css(".my-purse > *"), tab.bounding_box(css(".my-purse")))
 
   fullest = purse_of(:pounds, () => 99)
   load(tab, Shop(sample.shop().shelf, fullest))

@@ -1,11 +1,13 @@
 import json
 import random
-import test_tabs { BrowserTab, css, wait }
+import test_tabs { BoundingBox, BrowserTab, css, wait }
 import ./helpers {
-  counted_sample, expect_whole_purse, faces, figures, is_inside, load, move_on, open_setup,
-  rounding, saved_trip, screens, shopping_for, window_of,
+  counted_sample, faces, figures, load, move_on, open_setup, rounding, saved_trip, shopping_for,
 }
 import ./item { Item, Price, Symbol, max_name_length }
+import ./layout_helpers {
+  are_inside, are_whole_in, expect_whole_purse, is_inside, is_one_screenful, resize_to, screens,
+}
 import ./piles { Count, Pile, count_all }
 import ./purse { Purse }
 import ./sample
@@ -155,28 +157,17 @@ test "the counter draws just the coins and the things that the rules give it" (
 }
 
 // She might never think to scroll, and would then hand over too little.
-fn expect_coins_in_sight(tab: BrowserTab, width: Int, height: Int) {
-  coins = tab.bounding_boxes(css(".give .coin"))
-  expect coins.all(coin => is_inside(coin, window_of(width, height)) and coin.width >= 16.0)
-  expect_whole(tab, ".give .opening", ".coin")
-}
-
-// These parts are all inside the box that could cut them off, and none is under a button.
-fn expect_whole(tab: BrowserTab, box: Str, parts: Str) {
-  boxes = tab.bounding_boxes(css("{box} :is({parts})"))
-  holder = tab.bounding_box(css(box))
-  buttons = tab.bounding_boxes(css("button"))
-  expect not boxes.is_empty()
-  expect boxes.all(
-    part => is_inside(part, holder) and not buttons.any(button => button.overlaps(part))
-  )
+fn expect_coins_in_sight(tab: BrowserTab, window: BoundingBox) {
+  coins = css(".give .coin")
+  expect are_inside(tab, coins, window) and are_whole_in(tab, ".give .opening", ".coin")
+  expect tab.bounding_boxes(coins).all(coin => coin.width >= 16.0)
 }
 
 test "on a phone held sideways, she sees all sixteen coins that make her $4.00" {
   tab = shopping_for(["Comic", "Ball"])
-  tab.resize(568, 320)
+  window = resize_to(tab, (568, 320))
   move_on(tab, "Go and pay")
-  expect_coins_in_sight(tab, 568, 320)
+  expect_coins_in_sight(tab, window)
 }
 
 // She's at the counter with this many kinds of thing, which take every one of these coins.
@@ -199,7 +190,7 @@ test "up to twenty coins and notes are all in sight on any screen, however long 
   set_time_limit(240s)
   (width, height) = screens[each(0..screens.size)]
   tab = shopping_for([])
-  tab.resize(width, height)
+  window = resize_to(tab, (width, height))
   var dice = random.new(width * height)
   for currency in Currency.all {
     values = currency.values()
@@ -212,7 +203,7 @@ test "up to twenty coins and notes are all in sight on any screen, however long 
     ] {
       load(tab, paying_with(currency, coins, kinds))
       expect tab.count(css(".give .coin")) == coins.size
-      expect_coins_in_sight(tab, width, height)
+      expect_coins_in_sight(tab, window)
     }
   }
 }
@@ -221,47 +212,31 @@ test "up to twenty coins and notes are all in sight on any screen, however long 
 test "on a phone, she can see how to go on from paying" {
   (width, height, names) = each((375, 667, "Chips"), (360, 640, "Apple Juice Chips"))
   tab = shopping_for(names.split(' ').list())
-  tab.resize(width, height)
+  window = resize_to(tab, (width, height))
   move_on(tab, "Go and pay")
   if tab.is_visible("Next") { move_on(tab, "Next") }
-  for part in ["Back", "I paid", css(".request")] {
-    expect is_inside(tab.bounding_box(part), window_of(width, height))
-  }
-}
-
-// The page has nothing to scroll to, and each of its buttons is wholly in sight.
-fn expect_one_screenful(tab: BrowserTab, width: Int, height: Int) {
-  expect not tab.overflows_horizontally(css("html"))
-  for part in tab.bounding_boxes(css("html, .app, section, button")) {
-    expect is_inside(part, window_of(width, height))
-  }
-
-  buttons = tab.bounding_boxes(css("button"))
-  for i, button in buttons { expect not buttons[..i].any(other => other.overlaps(button)) }
+  for part in ["Back", "I paid", css(".request")] { expect are_inside(tab, part, window) }
 }
 
 // Takes her from the counter to an empty basket, and checks each screen on the way.
-fn pay_in_sight(tab: BrowserTab, width: Int, height: Int) {
+fn pay_in_sight(tab: BrowserTab, window: BoundingBox) {
   at_counter = saved_trip(tab)
   payment = at_counter.payment() else panic("she's at the counter")
-  expect_one_screenful(tab, width, height)
-  expect_whole(tab, ".change", "h2")
-  if count_all(payment.coins) <= 20 { expect_coins_in_sight(tab, width, height) }
+  expect is_one_screenful(tab, window)
+  expect are_whole_in(tab, ".change", "h2")
+  if count_all(payment.coins) <= 20 { expect_coins_in_sight(tab, window) }
 
   if tab.is_visible("Next") { move_on(tab, "Next") }
-  expect_one_screenful(tab, width, height)
+  expect is_one_screenful(tab, window)
   if at_counter.shelf.chosen_things().size <= 3 and tab.has_text(css(".greeting"), "Hello.") {
-    expect_whole(tab, ".show .opening", ".request, .request *")
-  } else if not is_inside(
-    tab.bounding_box(css(".request")),
-    tab.bounding_box(css(".show .opening")),
-  ) {
+    expect are_whole_in(tab, ".show .opening", ".request, .request *")
+  } else if not are_inside(tab, css(".request"), tab.bounding_box(css(".show .opening"))) {
     expect tab.texts(css(".show .more")) == ["More"]
   }
 
   move_on(tab, "I paid")
-  expect_one_screenful(tab, width, height)
-  expect_whole(tab, ".change", "h2")
+  expect is_one_screenful(tab, window)
+  expect are_whole_in(tab, ".change", "h2")
   move_on(tab, "Empty my basket")
   expect saved_trip(tab).shelf.total() == 0
 }
@@ -297,47 +272,44 @@ fn awkward_trips() -> List<Shop> {
 
 test "on any screen, paying and being done need no scrolling, whatever she buys and says" {
   set_time_limit(240s)
-  (width, height) = (screens + [(375, 667)])[each(0..=screens.size)]
   tab = shopping_for([])
-  tab.resize(width, height)
+  window = resize_to(tab, (screens + [(375, 667)])[each(0..=screens.size)])
   trips = awkward_trips()
   load(tab, trips[0])
-  pay_in_sight(tab, width, height)
+  pay_in_sight(tab, window)
 
   tab.store(:local, "picture-basket-words", `{"is_spoken":true}`)
   for at_counter in trips {
     load(tab, at_counter)
-    pay_in_sight(tab, width, height)
+    pay_in_sight(tab, window)
   }
 
   long_greeting = json.encode("Wait. ".repeat(33))
   tab.store(:local, "picture-basket-words", `{"is_spoken":true,"greeting":` + long_greeting + "}")
   load(tab, trips[1])
-  pay_in_sight(tab, width, height)
+  pay_in_sight(tab, window)
 }
 
 test "on any screen, a request that gives the amount in cash is still wholly in sight" {
   set_time_limit(240s)
-  (width, height) = (screens + [(375, 667)])[each(0..=screens.size)]
   tab = shopping_for([])
-  tab.resize(width, height)
+  window = resize_to(tab, (screens + [(375, 667)])[each(0..=screens.size)])
   var usual = counted_sample()
   for tap in [Tap.add(0), :add(2), :add(4), :go_to_pay] { usual.tap(tap) }
   load(tab, rounding(usual))
-  pay_in_sight(tab, width, height)
+  pay_in_sight(tab, window)
 
   // "Say it for me" takes some of the request's room.
   tab.store(:local, "picture-basket-words", `{"is_spoken":true}`)
   for at_counter in [usual, buying([widest_name; 3], 1408, :dollars, (2000, 20))] {
     load(tab, rounding(at_counter))
-    pay_in_sight(tab, width, height)
+    pay_in_sight(tab, window)
   }
 }
 
 test "on a small phone she sees her coins, then her request, with a button each way" {
-  (width, height) = each((360, 640), (568, 320))
   tab = shopping_for(["Apple", "Juice", "Chips"])
-  tab.resize(width, height)
+  window = resize_to(tab, each((360, 640), (568, 320)))
   move_on(tab, "Go and pay")
   expect faces(tab, ".give") == "$1 $1 $1" and tab.is_visible("I get back $0.16")
   expect not tab.is_visible("I paid")
@@ -349,7 +321,7 @@ test "on a small phone she sees her coins, then her request, with a button each 
   expect tab.is_visible("My change is $0.16.") and not tab.is_visible("More")
   move_on(tab, "Back")
   expect faces(tab, ".give") == "$1 $1 $1"
-  pay_in_sight(tab, width, height)
+  pay_in_sight(tab, window)
   expect figures(tab) == ["$0.00", "$1.00 left", "$1.00"]
 }
 

@@ -1,8 +1,8 @@
 import test_tabs { BoundingBox, BrowserTab, css }
 import ./helpers {
-  card_labels, counted_sample, figures, is_inside, load, move_on, saved_trip, screens, shopping_for,
-  sold_out, window_of,
+  card_labels, counted_sample, figures, load, move_on, saved_trip, shopping_for, sold_out,
 }
+import ./layout_helpers { are_in_sight, are_inside, can_make_out, is_inside, resize_to, screens }
 import ./shop { Shop }
 
 with test_tabs
@@ -74,31 +74,23 @@ test "a double tap on a way doesn't press the button that takes its place" {
   expect figures(tab) == ["$1.75", "$2.25 left", "$4.00"]
 }
 
-// Each button in the panel is wholly in sight and clear of the others, and each picture is on a
-// card.
-fn expect_all_in_sight(tab: BrowserTab, width: Int, height: Int) {
-  screen = window_of(width, height)
-  panel = tab.bounding_box(css(".next"))
-  buttons = tab.bounding_boxes(css(".put-back button"))
-  for i, button in buttons {
-    expect is_inside(button, panel) and is_inside(button, screen)
-    expect not buttons[..i].any(other => other.overlaps(button))
-  }
-
-  for picture in tab.bounding_boxes(css(".way .picture")) {
-    expect buttons.any(button => is_inside(picture, button))
-    expect min(picture.width, picture.height) >= 28.0
-  }
+// The buttons stay in their corner too, and each picture is on one of them.
+fn expect_cards_in_sight(tab: BrowserTab, window: BoundingBox) {
+  (buttons, pictures) = (css(".put-back button"), css(".way .picture"))
+  expect are_in_sight(tab, buttons, window) and can_make_out(tab, pictures)
+  expect are_inside(tab, buttons, tab.bounding_box(css(".next")))
+  cards = tab.bounding_boxes(buttons)
+  expect tab.bounding_boxes(pictures).all(picture => cards.any(card => is_inside(picture, card)))
 }
 
 test "she sees all four cards at once, except on a small phone held sideways" {
   set_time_limit(240s)
   tab = shopping_for(["Juice", "Chocolate", "Ice cream", "Ball"])
   for (width, height) in screens {
-    tab.resize(width, height)
+    window = resize_to(tab, (width, height))
     shown = (tab.count(css(".way")), tab.is_visible("More cards"))
     expect shown == if height > 360 { (4, false) } else { (2, true) }
-    expect_all_in_sight(tab, width, height)
+    expect_cards_in_sight(tab, window)
   }
 }
 
@@ -123,19 +115,18 @@ fn label_for(full: Shop, way: [Pile]) -> Text {
 
 test "a large basket's cards come a page at a time, and she sees each of them whole" {
   set_time_limit(240s)
-  (width, height) = screens[each(0..screens.size)]
   tab = shopping_for([])
-  tab.resize(width, height)
+  window = resize_to(tab, screens[each(0..screens.size)])
   for kinds in [5, 12] {
     full = two_of_each(kinds)
     offered = full.ways_to_put_back().map(way => label_for(full, way))
     load(tab, full)
     var seen = card_labels(tab)
-    expect_all_in_sight(tab, width, height)
+    expect_cards_in_sight(tab, window)
     while seen.size < offered.size {
       tab.click("More cards")
       seen.append(card_labels(tab))
-      expect_all_in_sight(tab, width, height)
+      expect_cards_in_sight(tab, window)
     }
 
     expect seen == offered
@@ -148,10 +139,10 @@ test "with an empty purse, one card holds the whole shelf" {
   full.change_purse(:currency(:euros))
   tab = shopping_for([])
   load(tab, full)
-  for (width, height) in screens {
-    tab.resize(width, height)
+  for size in screens {
+    window = resize_to(tab, size)
     expect tab.count(css(".put-back button")) == 1 and tab.count(css(".way .picture")) == 12
-    expect_all_in_sight(tab, width, height)
+    expect_cards_in_sight(tab, window)
   }
 }
 
