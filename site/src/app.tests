@@ -1,6 +1,9 @@
 import json
 import test_tabs { BrowserTab, css, open_tab, wait }
-import ./helpers { after_counting, card_labels, faces, figures, move_on, open_setup, shopping_for }
+import ./helpers {
+  after_counting, card_labels, faces, figures, load_text, move_on, open_setup, pay_and_empty,
+  saved_text, shopping_for, trip_key,
+}
 import ./sample
 
 with test_tabs
@@ -35,14 +38,14 @@ test "a whole trip, from counting her purse to confirming her change" {
 test "a save that can't be read is owned up to" {
   tab = open_tab("/")
   expect not tab.is_visible("Please ask a grown-up")
-  tab.store(:unsent, "picture-basket", `{"shelf":{"places":[]}}`)
+  load_text(tab, `{"shelf":{"places":[]}}`)
   tab.reload()
   expect tab.is_visible("Please ask a grown-up")
 }
 
 test "the sample's coins don't become hers when she taps past that warning" {
   tab = open_tab("/")
-  tab.store(:unsent, "picture-basket", `{"shelf":{"places":[]}}`)
+  load_text(tab, `{"shelf":{"places":[]}}`)
   tab.reload()
   for label in ["OK", "Add Apple"] { move_on(tab, label) }
   tab.reload()
@@ -55,7 +58,7 @@ test "after a save is lost, she has only the coins that a grown-up counts, whoev
   whole = json.encode(sample.shop())
   damaged = each(whole[..whole.size / 2].text(), whole.replace(`"value":25`, `"value":24`))
   tab = open_tab("/")
-  tab.store(:unsent, "picture-basket", damaged)
+  load_text(tab, damaged)
   tab.reload()
   move_on(tab, "OK")
   expect faces(tab, ".my-purse") == ""
@@ -76,7 +79,7 @@ test "after a save is lost, she has only the coins that a grown-up counts, whoev
 
   tab.reload()
   expect faces(tab, ".my-purse") == if first == "a count" { "5¢" } else { "" }
-  expect tab.stored(:unsent, "picture-basket.unread") == damaged
+  expect tab.stored(:unsent, "{trip_key}.unread") == damaged
 }
 
 test "however a dialog over her screen closes, her taps wait until she has paused" {
@@ -89,7 +92,7 @@ test "however a dialog over her screen closes, her taps wait until she has pause
   way_out = each("Go back", "escape", "outside", "OK")
   if way_out == "OK" {
     if steps > 0 { return }
-    tab.store(:unsent, "picture-basket", "damaged")
+    load_text(tab, "damaged")
   } else {
     tab.click("Set up")
   }
@@ -105,11 +108,11 @@ test "however a dialog over her screen closes, her taps wait until she has pause
     else => tab.click(way_out)
   }
 
-  before = tab.stored(:unsent, "picture-basket")
+  before = saved_text(tab)
   move_on(tab, button)
-  expect tab.stored(:unsent, "picture-basket") == before
+  expect saved_text(tab) == before
   tab.click(button)
-  expect tab.stored(:unsent, "picture-basket") != before
+  expect saved_text(tab) != before
 }
 
 test "she can still shop when the device has no room to save" {
@@ -128,7 +131,7 @@ test "she can still shop when the device has no room to save" {
 
 test "a grown-up can count her purse again when the save is lost and there's no room for another" {
   tab = open_tab("/")
-  tab.store(:unsent, "picture-basket", "damaged")
+  load_text(tab, "damaged")
   tab.set_storage_full(true)
   tab.click("OK")
   open_setup(tab)
@@ -149,7 +152,7 @@ test "a thing that she chooses while a grown-up is editing it stays as she chose
 
 test "her change stays in the currency that she paid in" {
   tab = shopping_for(["Cookie"])
-  for label in ["Go and pay", "I paid", "Empty my basket"] { move_on(tab, label) }
+  pay_and_empty(tab)
   for label in ["Add Apple", "Go and pay", "I paid"] { move_on(tab, label) }
   open_setup(tab, button: "Add change")
   tab.type("Currency", "Euros")

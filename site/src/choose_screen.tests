@@ -1,10 +1,9 @@
 import random
 import test_tabs { BoundingBox, BrowserTab, css, open_tab, wait }
 import ./helpers {
-  card_labels, counted_sample, figures, load, marked, move_on, open_setup, priced, rounding,
-  saved_trip, shopping_for, sold_out, with_coins,
+  card_labels, counted_sample, figures, load, marked, move_on, open_setup, pay, priced, rounding,
+  saved_trip, shopping_for, sold_out, stock_and_choose, widest_name, with_coins, with_one_of_each,
 }
-import ./item { Item, Symbol, max_name_length }
 import ./layout_helpers {
   are_clear_of, are_inside, can_make_out, is_inside, is_one_screenful, resize_to, screens,
 }
@@ -127,9 +126,7 @@ fn pictures(tab: BrowserTab) -> List<BoundingBox> {
 
 // Where each of the shelf's twelve pictures is when they all show, and then each of the basket's.
 fn find_homes(tab: BrowserTab) -> List<BoundingBox> {
-  var full = sample.shop()
-  for at in 0..place_count { full.tap(:add(at)) }
-  load(tab, full)
+  load(tab, with_one_of_each(sample.shop()))
   homes = pictures(tab)
   expect homes.size == 2 * place_count
   homes
@@ -145,7 +142,6 @@ fn expect_all_at_home(tab: BrowserTab, homes: [BoundingBox]) {
   expect pictures(tab) == on_shelf + in_basket
 }
 
-const widest_name = "W".repeat(max_name_length)
 const wordy_name = "My big red 🍓 jam donuts"
 
 // A whole row and a whole column are empty, the names are long, and her purse has 99 of everything.
@@ -160,8 +156,7 @@ fn awkward_shop() -> Shop {
     (11, "Ball"),
   ]
   for (at, name) in names {
-    _ = stocked.stock(at, Item { name, symbol: Symbol.all[at], tint: :red, price: 9999 })
-    for _ in 0..(if at == 1 { 2 } else { 9 }) { stocked.add_one(at) }
+    stock_and_choose(edit stocked, at, name, 9999, if at == 1 { 2 } else { 9 })
   }
 
   for value in full.currency.values() { full.set_count(value, 99) }
@@ -234,12 +229,6 @@ test "no picture moves when practice ends, and her basket keeps what's in it" {
   open_setup(tab)
   for button in ["Count her real purse", "Back to shopping"] { tab.click(button) }
   expect not tab.is_visible("Practice money") and pictures(tab) == homes
-}
-
-fn pay(tab: BrowserTab) {
-  move_on(tab, "Go and pay")
-  if tab.is_visible("Next") { move_on(tab, "Next") }
-  move_on(tab, "I paid")
 }
 
 // The setup scrolls. In the last two windows her screen has to as well, so it could come back

@@ -1,13 +1,11 @@
-import json
 import test_tabs { BrowserTab, css, wait }
 import ./helpers {
-  counted_sample, figures, finished, load, move_on, open_form, open_setup, priced, saved_trip,
-  shopping_for,
+  counted_sample, figures, finished, load, load_words, longest_greeting, move_on, open_form,
+  open_setup, priced, saved_trip, shopping_for, widest_name, with_one_of_each,
 }
 import ./item { Item, max_name_length }
 import ./layout_helpers { are_in_sight, are_inside, are_legible, resize_to, screens }
 import ./sample
-import ./shelf { place_count }
 import ./shop { Tap }
 
 with test_tabs
@@ -65,8 +63,7 @@ test "on any screen, \"Help\" is in sight and in one place, and so is all of her
   load(tab, finished(asking))
   expect tab.bounding_box("Help") == home and not tab.overflows_horizontally("Check prices")
 
-  longest = json.encode("Wait. ".repeat(33))
-  tab.store(:local, "picture-basket-words", `{"greeting":` + longest + "}")
+  load_words(tab, greeting: longest_greeting)
   move_on(tab, "Help")
   expect are_in_sight(tab, css("dialog :is(p, button)"), window)
   expect not tab.bounding_boxes(css("dialog button")).any(button => button.overlaps(home))
@@ -76,9 +73,7 @@ test "on any screen, the form's buttons are in sight, and each of twelve things 
   set_time_limit(240s)
   tab = shopping_for([])
   window = resize_to(tab, screens[each(0..screens.size)])
-  var full = sample.shop()
-  for at in 0..place_count { full.tap(:add(at)) }
-  load(tab, full)
+  load(tab, with_one_of_each(sample.shop()))
   open_form(tab)
   expect are_in_sight(tab, css("dialog :is(h2, ul, button)"), window)
   expect not tab.overflows_horizontally(css("dialog ul"))
@@ -109,7 +104,7 @@ fn expect_legible_at_any_width(tab: BrowserTab, groups: [Str]) {
 test "however large the text is for the window, no field or button is cut off or overlapped" {
   set_time_limit(240s)
   var shop = sample.shop()
-  for at, name in ["W".repeat(max_name_length), "Strawberries"] {
+  for at, name in [widest_name, "Strawberries"] {
     usual = shop.shelf.places[at].item else panic("the sample shelf is full")
     _ = shop.stock(at, Item { ..usual, name, price: 9999 })
   }

@@ -1,19 +1,41 @@
 import json
 import test_tabs { BrowserTab, css, open_tab, wait }
-import ./item { Price }
+import ./item { Item, Price, Symbol, max_name_length }
+import ./money { Currency }
 import ./piles { Count }
+import ./purse { Purse }
 import ./sample
-import ./shelf { Correction }
+import ./shelf { Correction, Position, Shelf }
 import ./shop { Shop, Tap }
 
-// Puts this trip on the page, as if another tab had saved it.
-pub fn load(tab: BrowserTab, trip: Shop, is_heard: Bool = true) {
-  tab.store(:unsent, "picture-basket", json.encode(trip), is_heard: is_heard)
+// The page has these too. They're spelled out again so that a change, which would lose everyone's
+// saves, fails the tests.
+pub const trip_key = "picture-basket"
+const words_key = "picture-basket-words"
+
+// Each of these saves something as another tab would.
+pub fn load_text(tab: BrowserTab, text: Str, is_heard: Bool = true) {
+  tab.store(:unsent, trip_key, text, is_heard: is_heard)
 }
 
-pub fn saved_trip(tab: BrowserTab) -> Shop {
-  json.decode<Shop>(tab.stored(:unsent, "picture-basket") else panic("nothing has been saved"))
+pub fn load(tab: BrowserTab, trip: Shop, is_heard: Bool = true) {
+  load_text(tab, json.encode(trip), is_heard: is_heard)
 }
+
+// With no greeting, she has the usual one.
+pub fn load_words(tab: BrowserTab, is_spoken: Bool = false, greeting: Str? = none) {
+  rest = if greeting is some(text) { `,"greeting":` + json.encode(text) } else { "" }
+  tab.store(:local, words_key, "\{\"is_spoken\":{is_spoken}{rest}}")
+}
+
+pub fn saved_text(tab: BrowserTab) -> Text? { tab.stored(:unsent, trip_key) }
+
+pub fn saved_trip(tab: BrowserTab) -> Shop {
+  json.decode<Shop>(saved_text(tab) else panic("nothing has been saved"))
+}
+
+pub const widest_name = "W".repeat(max_name_length)
+pub const longest_greeting = "Wait. ".repeat(33)
 
 // The sample shop, once a grown-up has counted a real purse with the same $4.00.
 pub fn counted_sample() -> Shop {
@@ -49,16 +71,39 @@ pub fn rounding(take trip: Shop) -> Shop {
   trip
 }
 
-// That trip, once she has paid and emptied her basket.
-pub fn finished(take trip: Shop) -> Shop {
-  for tap in [Tap.go_to_pay, :hand_over, :empty_basket] { trip.tap(tap) }
+// That trip, once she has made these taps.
+pub fn after(take trip: Shop, taps: [Tap]) -> Shop {
+  for tap in taps { trip.tap(tap) }
   trip
+}
+
+// That trip, once she has paid and emptied her basket.
+pub fn finished(take trip: Shop) -> Shop { after(trip, [:go_to_pay, :hand_over, :empty_basket]) }
+
+// That trip, once she has taken one of everything.
+pub fn with_one_of_each(take trip: Shop) -> Shop {
+  for at in 0..trip.shelf.places.size { trip.tap(:add(at)) }
+  trip
+}
+
+// Fills a place, with a picture that no other place gets, and puts so many in her basket.
+pub fn stock_and_choose(edit shelf: Shelf, at: Position, name: Str, price: Price, count: Int) {
+  _ = shelf.stock(at, Item { name, symbol: Symbol.all[at], tint: :red, price })
+  for _ in 0..count { shelf.add_one(at) }
+}
+
+// She's at the counter with so many each of these named and priced things, and just these coins.
+pub fn at_counter(things: [(Str, Price)], count: Int, currency: Currency, coins: [Int]) -> Shop {
+  var stocked = Shelf(), hers = Purse(currency)
+  for at, (name, price) in things { stock_and_choose(edit stocked, at, name, price, count) }
+  for value in coins { hers.set_count(value, coins.count(other => other == value)) }
+  after(Shop(stocked, hers), [:go_to_pay])
 }
 
 // Opens that shop, or the trip that another tab has begun, and taps these things.
 pub fn shopping_for(names: [Str]) -> BrowserTab {
   tab = open_tab("/")
-  if tab.stored(:unsent, "picture-basket") is none { load(tab, counted_sample()) }
+  if saved_text(tab) is none { load(tab, counted_sample()) }
   for name in names { tab.click("Add {name}") }
   tab
 }
@@ -70,6 +115,23 @@ pub fn figures(tab: BrowserTab) -> List<Text> { tab.texts(css(".bar b, .bar .ver
 pub fn move_on(tab: BrowserTab, label: Str) {
   tab.click(label)
   wait(1s)
+}
+
+// In a small window, "Next" takes her from the coins to her request.
+pub fn go_on_to_request(tab: BrowserTab) {
+  if tab.is_visible("Next") { move_on(tab, "Next") }
+}
+
+// Takes her from choosing to being done.
+pub fn pay(tab: BrowserTab) {
+  move_on(tab, "Go and pay")
+  go_on_to_request(tab)
+  move_on(tab, "I paid")
+}
+
+pub fn pay_and_empty(tab: BrowserTab) {
+  pay(tab)
+  move_on(tab, "Empty my basket")
 }
 
 // What's written on each coin in a part of the page.

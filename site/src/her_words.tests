@@ -1,6 +1,6 @@
 import test_tabs { css, open_tab }
 import ./helpers {
-  first_visit, load, move_on, open_setup, priced, rounding, saved_trip, shopping_for,
+  first_visit, load, load_words, move_on, open_setup, priced, rounding, saved_trip, shopping_for,
   switch_sold_out,
 }
 
@@ -101,7 +101,7 @@ test "with practice money, it tells the cashier so" {
 
 test "her request is written and spoken at today's price" {
   tab = shopping_for(["Milk", "Milk"])
-  tab.store(:local, "picture-basket-words", `{"is_spoken":true}`)
+  load_words(tab, is_spoken: true)
   load(tab, priced(saved_trip(tab), 3, 99))
   for label in ["Go and pay", "Say it for me"] { move_on(tab, label) }
   expect tab.texts(css(".request li b, .request li span")) == ["2 × Milk", "$1.98"]
@@ -113,7 +113,7 @@ test "her request is written and spoken at today's price" {
 
 test "it says the amount in cash too, where that's rounded" {
   tab = shopping_for(["Apple", "Juice", "Chips"])
-  tab.store(:local, "picture-basket-words", `{"is_spoken":true}`)
+  load_words(tab, is_spoken: true)
   load(tab, rounding(saved_trip(tab)))
   for label in ["Go and pay", "Say it for me"] { move_on(tab, label) }
   expect Voice.say.calls.map(call => call.args.words) == [
@@ -124,7 +124,7 @@ test "it says the amount in cash too, where that's rounded" {
 
 test "with its voice on, it asks her question when she presses \"Help\"" {
   tab = shopping_for([])
-  tab.store(:local, "picture-basket-words", `{"is_spoken":true}`)
+  load_words(tab, is_spoken: true)
   tab.click("Help")
   expect Voice.say.calls.map(call => call.args.words) == [her_question]
 }

@@ -1,8 +1,9 @@
-import json
 import random
 import test_tabs { BoundingBox, BrowserTab, css, wait }
 import ./helpers {
-  counted_sample, faces, figures, load, move_on, open_setup, rounding, saved_trip, shopping_for,
+  after, at_counter, counted_sample, faces, figures, go_on_to_request, load, load_words,
+  longest_greeting, move_on, open_setup, pay, rounding, saved_trip, shopping_for, stock_and_choose,
+  widest_name,
 }
 import ./item { Item, Price, Symbol, max_name_length }
 import ./layout_helpers {
@@ -61,7 +62,7 @@ test "going all the way back leaves her basket and her money as they were" {
 
 test "she can take back \"I paid\" only until a grown-up has seen to her purse" {
   tab = shopping_for(["Comic"])
-  for label in ["Go and pay", "I paid"] { move_on(tab, label) }
+  pay(tab)
   expect tab.is_enabled("Not paid yet")
   open_setup(tab)
   for label in ["One more $5 bill", "Back to shopping"] { tab.click(label) }
@@ -120,9 +121,8 @@ test "the counter draws just the coins and the things that the rules give it" (
   for at, good in goods {
     (price, count) = good else continue
     symbol = Symbol.all[at]
-    _ = stocked.stock(at, Item { name: symbol.title, symbol, tint: :red, price })
+    stock_and_choose(edit stocked, at, symbol.title, price, count)
     if count == 0 { continue }
-    for _ in 0..count { stocked.add_one(at) }
     things.push("{count} × {symbol.title}")
     costs.push(currency.write(count * price))
     total += count * price
@@ -170,20 +170,10 @@ test "on a phone held sideways, she sees all sixteen coins that make her $4.00" 
   expect_coins_in_sight(tab, window)
 }
 
-// She's at the counter with this many kinds of thing, which take every one of these coins.
+// She has one each of this many kinds of thing, which take every one of these coins.
 fn paying_with(currency: Currency, coins: [Int], kinds: Int) -> Shop {
-  var hers = Purse(currency), stocked = Shelf()
-  for value in coins { hers.set_count(value, coins.count(other => other == value)) }
-  for at in 0..kinds {
-    price = (coins.sum() + at) / kinds
-    symbol = Symbol.all[at]
-    _ = stocked.stock(at, Item { name: symbol.title, symbol, tint: :red, price })
-    stocked.add_one(at)
-  }
-
-  var shop = Shop(stocked, hers)
-  shop.tap(:go_to_pay)
-  shop
+  things = List.filled_by(kinds, at => (Symbol.all[at].title, Price((coins.sum() + at) / kinds)))
+  at_counter(things, 1, currency, coins)
 }
 
 test "up to twenty coins and notes are all in sight on any screen, however long her request is" {
@@ -214,21 +204,21 @@ test "on a phone, she can see how to go on from paying" {
   tab = shopping_for(names.split(' ').list())
   window = resize_to(tab, (width, height))
   move_on(tab, "Go and pay")
-  if tab.is_visible("Next") { move_on(tab, "Next") }
+  go_on_to_request(tab)
   for part in ["Back", "I paid", css(".request")] { expect are_inside(tab, part, window) }
 }
 
 // Takes her from the counter to an empty basket, and checks each screen on the way.
 fn pay_in_sight(tab: BrowserTab, window: BoundingBox) {
-  at_counter = saved_trip(tab)
-  payment = at_counter.payment() else panic("she's at the counter")
+  paying = saved_trip(tab)
+  payment = paying.payment() else panic("she's at the counter")
   expect is_one_screenful(tab, window)
   expect are_whole_in(tab, ".change", "h2")
   if count_all(payment.coins) <= 20 { expect_coins_in_sight(tab, window) }
 
-  if tab.is_visible("Next") { move_on(tab, "Next") }
+  go_on_to_request(tab)
   expect is_one_screenful(tab, window)
-  if at_counter.shelf.chosen_things().size <= 3 and tab.has_text(css(".greeting"), "Hello.") {
+  if paying.shelf.chosen_things().size <= 3 and tab.has_text(css(".greeting"), "Hello.") {
     expect are_whole_in(tab, ".show .opening", ".request, .request *")
   } else if not are_inside(tab, css(".request"), tab.bounding_box(css(".show .opening"))) {
     expect tab.texts(css(".show .more")) == ["More"]
@@ -241,31 +231,17 @@ fn pay_in_sight(tab: BrowserTab, window: BoundingBox) {
   expect saved_trip(tab).shelf.total() == 0
 }
 
-// She's at the counter with nine each of so many things, and has this many of one coin or note.
-fn buying(names: [Str], price: Price, currency: Currency, coins: (Int, Count)) -> Shop {
-  var stocked = Shelf(), hers = Purse(currency)
-  for at, name in names {
-    _ = stocked.stock(at, Item { name, symbol: Symbol.all[at], tint: :red, price })
-    for _ in 0..9 { stocked.add_one(at) }
-  }
-
-  hers.set_count(coins.0, coins.1)
-  var shop = Shop(stocked, hers)
-  shop.tap(:go_to_pay)
-  shop
+// Twenty notes, the widest request of three kinds, and change that takes many pieces.
+fn widest_of_three() -> Shop {
+  at_counter([(widest_name, 1408); 3], 9, :dollars, [2000; 20])
 }
 
-const widest_name = "W".repeat(max_name_length)
-
 fn awkward_trips() -> List<Shop> {
-  var practice = sample.shop()
-  for tap in [Tap.add(0), :add(2), :add(4), :go_to_pay] { practice.tap(tap) }
   [
-    practice,
-    // Twenty notes, the widest request of three kinds, and change that takes many pieces.
-    buying([widest_name; 3], 1408, :dollars, (2000, 20)),
-    buying(["Apple"], 1, :dollars, (2000, 1)),
-    buying([widest_name; 12], 1833, :pounds, (2000, 99)),
+    after(sample.shop(), [:add(0), :add(2), :add(4), :go_to_pay]),
+    widest_of_three(),
+    at_counter([("Apple", 1)], 9, :dollars, [2000]),
+    at_counter([(widest_name, 1833); 12], 9, :pounds, [2000; 99]),
     paying_with(:euros, [200, 200, 1], 3),
   ]
 }
@@ -278,14 +254,13 @@ test "on any screen, paying and being done need no scrolling, whatever she buys 
   load(tab, trips[0])
   pay_in_sight(tab, window)
 
-  tab.store(:local, "picture-basket-words", `{"is_spoken":true}`)
-  for at_counter in trips {
-    load(tab, at_counter)
+  load_words(tab, is_spoken: true)
+  for paying in trips {
+    load(tab, paying)
     pay_in_sight(tab, window)
   }
 
-  long_greeting = json.encode("Wait. ".repeat(33))
-  tab.store(:local, "picture-basket-words", `{"is_spoken":true,"greeting":` + long_greeting + "}")
+  load_words(tab, is_spoken: true, greeting: longest_greeting)
   load(tab, trips[1])
   pay_in_sight(tab, window)
 }
@@ -294,15 +269,14 @@ test "on any screen, a request that gives the amount in cash is still wholly in 
   set_time_limit(240s)
   tab = shopping_for([])
   window = resize_to(tab, (screens + [(375, 667)])[each(0..=screens.size)])
-  var usual = counted_sample()
-  for tap in [Tap.add(0), :add(2), :add(4), :go_to_pay] { usual.tap(tap) }
+  usual = after(counted_sample(), [:add(0), :add(2), :add(4), :go_to_pay])
   load(tab, rounding(usual))
   pay_in_sight(tab, window)
 
   // "Say it for me" takes some of the request's room.
-  tab.store(:local, "picture-basket-words", `{"is_spoken":true}`)
-  for at_counter in [usual, buying([widest_name; 3], 1408, :dollars, (2000, 20))] {
-    load(tab, rounding(at_counter))
+  load_words(tab, is_spoken: true)
+  for paying in [usual, widest_of_three()] {
+    load(tab, rounding(paying))
     pay_in_sight(tab, window)
   }
 }
@@ -388,7 +362,7 @@ test "what's too long for its box has a button that shows the rest" {
   (width, height) = each((320, 548), (568, 320))
   tab = shopping_for([])
   tab.resize(width, height)
-  load(tab, buying(List.filled(12, "Strawberry yogurt"), 720, :dollars, (2000, 40)))
+  load(tab, at_counter([("Strawberry yogurt", 720); 12], 9, :dollars, [2000; 40]))
   expect_more_reveals(tab, ".give", ".coin")
   move_on(tab, "Next")
   expect_more_reveals(tab, ".show", ":is(p, li)")

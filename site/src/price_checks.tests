@@ -1,7 +1,8 @@
 import test_tabs { BrowserTab, css }
 import ./helpers {
-  card_labels, counted_sample, enter_price, figures, finished, first_visit, load, marked, move_on,
-  open_form, open_setup, priced, saved_trip, shopping_for, sold_out, switch_sold_out,
+  after, card_labels, counted_sample, enter_price, figures, finished, first_visit, load, marked,
+  move_on, open_form, open_setup, pay_and_empty, priced, saved_trip, shopping_for, sold_out,
+  switch_sold_out,
 }
 import ./sample
 import ./shop { Shop }
@@ -11,24 +12,15 @@ with test_tabs
 const juice = 2
 const chips = 4
 
-fn with_one(take shop: Shop, at: Position) -> Shop {
-  shop.tap(:add(at))
-  shop
-}
-
 fn questions(tab: BrowserTab) -> List<Text> { tab.texts(css(".price-check p")) }
 fn changes(tab: BrowserTab) -> List<Text> { tab.texts(css(".today p")) }
 fn price_at(tab: BrowserTab, at: Int) -> Text { tab.texts(css(".tile .price"))[at] }
-
-fn finish(tab: BrowserTab) {
-  for label in ["Go and pay", "I paid", "Empty my basket"] { move_on(tab, label) }
-}
 
 test "after her change, a grown-up is asked about the dearer juice, and can answer three ways" {
   set_time_limit(120s)
   tab = shopping_for(["Apple", "Juice", "Chips"])
   enter_price(tab, "Juice", "1.40")
-  finish(tab)
+  pay_and_empty(tab)
   expect price_at(tab, juice) == "$1.25" and marked(tab).is_empty()
   open_setup(tab, button: "Add change")
   for label in ["Add these to her purse", "Back to shopping"] { tab.click(label) }
@@ -55,7 +47,7 @@ test "it asks about a price though she put the thing back, and with practice mon
   for name in ["Juice", "Lollipop", "Comic"] { tab.click("Add {name}") }
   enter_price(tab, "Lollipop", "0,30")
   move_on(tab, "Put back 1 Lollipop")
-  finish(tab)
+  pay_and_empty(tab)
   open_setup(tab, button: "Check prices")
   expect questions(tab) == ["Lollipop cost $0.30, not $0.25."]
 }
@@ -69,7 +61,7 @@ test "it asks about a sold-out thing's price too, and a failed save only hides t
   for label in ["Sold out: Juice", "Show her"] { move_on(tab, label) }
   expect figures(tab)[0] == "$0.60"
   move_on(tab, "Put back 1 Juice")
-  finish(tab)
+  pay_and_empty(tab)
   expect tab.texts(css(".set-up")) == ["Check prices"]
 
   tab.set_storage_full(true)
@@ -82,7 +74,7 @@ test "it asks about a sold-out thing's price too, and a failed save only hides t
 }
 
 test "nothing is asked about what was only sold out, or a price that was put right" {
-  start = with_one(counted_sample(), juice)
+  start = after(counted_sample(), [:add(juice)])
   expect finished(sold_out(start, chips)) == finished(start)
   expect finished(priced(priced(start, juice, 1750), juice, 125)) == finished(start)
 }
@@ -103,15 +95,15 @@ test "the setup lists today's changes, and \"Back to usual\" drops them with no 
   tab.click("Back to shopping")
   expect figures(tab) == ["$1.75", "$2.25 left", "$4.00"] and marked(tab).is_empty()
   expect tab.count(css(".cross")) == 0
-  finish(tab)
+  pay_and_empty(tab)
   open_setup(tab, button: "Add change")
   expect questions(tab).is_empty()
 }
 
 // Juice and chips were both dearer on her last trip, and today the juice is dearer still.
 fn second_trip() -> Shop {
-  first = finished(priced(priced(with_one(counted_sample(), 0), juice, 140), chips, 105))
-  priced(with_one(first, juice), juice, 150)
+  first = finished(priced(priced(after(counted_sample(), [:add(0)]), juice, 140), chips, 105))
+  priced(after(first, [:add(juice)]), juice, 150)
 }
 
 test "a thing has one question, the latest, which waits until it's answered" {
@@ -146,7 +138,7 @@ test "keeping a price drops its own question, and nothing that the cashier said"
 // She has one juice, and the question about its $1.40 is waiting from an earlier trip.
 fn with_old_question() -> BrowserTab {
   tab = shopping_for([])
-  load(tab, with_one(finished(priced(with_one(counted_sample(), 0), juice, 140)), juice))
+  load(tab, after(finished(priced(after(counted_sample(), [:add(0)]), juice, 140)), [:add(juice)]))
   tab
 }
 
@@ -179,7 +171,7 @@ test "if the price that's kept is today's too, it's unmarked, and no question fo
   keep_old_price(tab)
   move_on(tab, "Back")
   expect price_at(tab, juice) == "$1.40" and marked(tab).is_empty()
-  finish(tab)
+  pay_and_empty(tab)
   open_setup(tab, button: "Add change")
   expect questions(tab).is_empty()
 }

@@ -1,8 +1,8 @@
 // Paying in a store that rounds cash, from the switch to the request.
 import test_tabs { BrowserTab, css, open_tab }
 import ./helpers {
-  card_labels, enter_price, faces, figures, load, move_on, open_setup, rounding, saved_trip,
-  shopping_for, sold_out, with_coins,
+  card_labels, enter_price, faces, figures, load, load_text, move_on, open_setup, pay, rounding,
+  saved_text, saved_trip, shopping_for, sold_out, with_coins,
 }
 import ./piles { Count }
 
@@ -97,7 +97,7 @@ test "if it's flipped while she's paying, she's shown the new coins" {
 test "once she has paid it changes nothing, and she can still take that back" {
   set_time_limit(120s)
   tab = shopping_for(["Chips"])
-  for label in ["Go and pay", "I paid"] { move_on(tab, label) }
+  pay(tab)
   flip(tab, button: "Add change")
   expect tab.is_visible("I get back $0.01") and saved_trip(tab).purse.uncounted_change == 1
   move_on(tab, "Not paid yet")
@@ -228,9 +228,9 @@ test "however she'd come to pay for what's too much in cash, she's choosing inst
       move_on(tab, "Not paid yet")
     }
     else => {
-      paying = tab.stored(:unsent, "picture-basket") else panic("her trip has been saved")
+      paying = saved_text(tab) else panic("her trip has been saved")
       older = paying.replace(`"rounds_cash":false`, `"rounds_cash":true`)
-      tab.store(:unsent, "picture-basket", older, is_heard: false)
+      load_text(tab, older, is_heard: false)
       tab.reload()
     }
   }

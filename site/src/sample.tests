@@ -1,6 +1,6 @@
 import random
 import test_tabs { BrowserTab, css, open_tab }
-import ./helpers { faces, figures, move_on, open_setup }
+import ./helpers { faces, figures, load_text, move_on, open_setup }
 
 with test_tabs
 
@@ -91,7 +91,7 @@ fn older_purse(bills: Int, change: Int) -> Text {
 
 test "a purse that was saved before there was practice money is real" {
   tab = open_tab("/")
-  tab.store(:unsent, "picture-basket", older_save())
+  load_text(tab, older_save())
   tab.reload()
   expect tab.is_visible("I get back $0.01") and not tab.is_visible("Practice money")
   move_on(tab, "Not paid yet")
@@ -100,7 +100,7 @@ test "a purse that was saved before there was practice money is real" {
 
 test "an older save opens with nothing changed today, no price to check, and no rounding" {
   tab = open_tab("/")
-  tab.store(:unsent, "picture-basket", older_save())
+  load_text(tab, older_save())
   tab.reload()
   for label in ["Not paid yet", "Back"] { move_on(tab, label) }
   expect figures(tab)[0] == "$0.99" and tab.count(css(".price-mark, .cross")) == 0

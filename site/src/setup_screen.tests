@@ -1,6 +1,6 @@
 import json
 import test_tabs { css }
-import ./helpers { figures, open_setup, shopping_for }
+import ./helpers { figures, load_text, open_setup, shopping_for }
 import ./sample
 
 with test_tabs
@@ -103,7 +103,7 @@ test "a shelf that was saved with two red apples opens, and either can have a ne
   twins = json.encode(sample.shop())
     .replace(`"symbol":"banana","tint":"yellow"`, `"symbol":"apple","tint":"red"`)
   tab = shopping_for([])
-  tab.store(:unsent, "picture-basket", twins)
+  load_text(tab, twins)
   tab.reload()
   expect tab.count(css(".tile [data-symbol=apple]")) == 2
 

@@ -1,4 +1,4 @@
-import ./helpers { counted_sample, finished, priced, rounding, sold_out, with_coins }
+import ./helpers { after, counted_sample, finished, priced, rounding, sold_out, with_coins }
 import ./item { Price }
 import ./sample
 
@@ -8,19 +8,13 @@ const ice_cream = 7
 const lollipop = 8
 const comic = 10
 
-fn after(taps: [Tap]) -> Shop {
-  var shop = counted_sample()
-  for tap in taps { shop.tap(tap) }
-  shop
-}
-
 test "she can't go to pay with an empty basket, or one that's too full" {
-  expect after([:go_to_pay]).stage is :choosing
-  expect after([:add(comic), :add(ice_cream), :go_to_pay]).stage is :choosing
+  expect after(counted_sample(), [:go_to_pay]).stage is :choosing
+  expect after(counted_sample(), [:add(comic), :add(ice_cream), :go_to_pay]).stage is :choosing
 }
 
 test "a way to put back works once, though it's tapped twice" {
-  var shop = after([:add(comic), :add(comic)])
+  var shop = after(counted_sample(), [:add(comic), :add(comic)])
   way = shop.ways_to_put_back()[0]
   shop.tap(:put_back(way))
   shop.tap(:put_back(way))
@@ -28,27 +22,27 @@ test "a way to put back works once, though it's tapped twice" {
 }
 
 test "paying twice takes the coins once, and going back returns them" {
-  var shop = after([:add(comic), :go_to_pay, :hand_over, :hand_over])
+  var shop = after(counted_sample(), [:add(comic), :go_to_pay, :hand_over, :hand_over])
   expect shop.purse.money() == 150 and shop.shelf.total() == 250
   shop.tap(:go_back)
-  expect shop == after([:add(comic), :go_to_pay])
+  expect shop == after(counted_sample(), [:add(comic), :go_to_pay])
 }
 
 test "going back doesn't undo a grown-up's newer count" {
-  var shop = after([:add(comic), :go_to_pay, :hand_over])
+  var shop = after(counted_sample(), [:add(comic), :go_to_pay, :hand_over])
   shop.change_purse(:count(100, 0))
   shop.tap(:go_back)
   expect shop.purse.money() == 50 and shop.stage is :paid(_)
 }
 
 test "a price that turns out too high sends her back to choose, with her basket whole" {
-  var shop = after([:add(apple), :go_to_pay])
+  var shop = after(counted_sample(), [:add(apple), :go_to_pay])
   expect shop.stock(apple, Item { name: "Apple", symbol: :apple, tint: :red, price: 401 }) is none
   expect shop.stage is :choosing and shop.shelf.total() == 401
 }
 
 test "what she has chosen can't be removed, or turned into something else" {
-  var shop = after([:add(apple)])
+  var shop = after(counted_sample(), [:add(apple)])
   expect shop.stock(apple, none) is some(:in_her_basket)
   expect shop.stock(apple, Item { name: "Pear", symbol: :apple, tint: :red, price: 60 })
     is some(:in_her_basket)
@@ -56,13 +50,13 @@ test "what she has chosen can't be removed, or turned into something else" {
     is some(:in_her_basket)
   expect shop.stock(apple, Item { name: "Apple", symbol: :apple, tint: :green, price: 60 })
     is some(:in_her_basket)
-  expect shop == after([:add(apple)])
+  expect shop == after(counted_sample(), [:add(apple)])
 }
 
 test "every cent is in her purse, due as change or spent, and the trip reads back as it's saved" (
   taps: List<Tap>,
 ) {
-  var shop = after([:add(comic), :add(4), :go_to_pay]), spent = 0
+  var shop = after(counted_sample(), [:add(comic), :add(4), :go_to_pay]), spent = 0
   for tap in taps {
     if shop.stage is :paid(_) and tap is :empty_basket { spent += shop.shelf.total() }
     shop.tap(tap)
@@ -96,27 +90,27 @@ test "ending practice a second time doesn't empty her real purse" {
 }
 
 test "a different price takes her back to choosing, and the same price leaves her where she was" {
-  paying = after([:add(apple), :go_to_pay])
+  paying = after(counted_sample(), [:add(apple), :go_to_pay])
   expect priced(paying, apple, 60) == paying
   cheaper = priced(paying, apple, 59)
   expect cheaper.stage is :choosing and cheaper.shelf.total() == 59
-  expect priced(cheaper, apple, 60) == after([:add(apple)])
+  expect priced(cheaper, apple, 60) == after(counted_sample(), [:add(apple)])
 }
 
 test "it's too late for a different price once she has paid" {
-  paid = after([:add(apple), :go_to_pay, :hand_over])
+  paid = after(counted_sample(), [:add(apple), :go_to_pay, :hand_over])
   expect priced(paid, apple, 61) == paid
 }
 
 test "she can't stay at the counter, or go back to it, with something that's sold out" {
-  var shop = sold_out(after([:add(apple), :add(comic), :go_to_pay]), comic)
+  var shop = sold_out(after(counted_sample(), [:add(apple), :add(comic), :go_to_pay]), comic)
   for tap in [Tap.go_to_pay, :hand_over] { shop.tap(tap) }
   expect shop.stage is :choosing and shop.payment() is none and shop.purse.money() == 400
 }
 
 test "going back to usual prices sends her back to choose only if she can no longer pay" {
   (usual, stage) = each((400, Stage.paying), (401, Stage.choosing))
-  var shop = after([:add(apple)])
+  var shop = after(counted_sample(), [:add(apple)])
   _ = shop.stock(apple, Item { name: "Apple", symbol: :apple, tint: :red, price: usual })
   shop = priced(shop, apple, 60)
   shop.tap(:go_to_pay)
@@ -125,7 +119,7 @@ test "going back to usual prices sends her back to choose only if she can no lon
 }
 
 test "a usual price that the cashier enters is no change, so \"Keep it\" replaces it" {
-  var shop = finished(priced(after([:add(apple)]), apple, 70))
+  var shop = finished(priced(after(counted_sample(), [:add(apple)]), apple, 70))
   shop.tap(:add(apple))
   shop = priced(priced(shop, apple, 80), apple, 60)
   shop.change_prices(:keep(apple))
@@ -144,13 +138,13 @@ test "it's the total that's rounded, and not each price" {
     (3, (300, 3), (300, 5)),
     (4, (396, 0), (395, 0)),
   )
-  shop = after(List.filled(count, Tap.add(chips)))
+  shop = after(counted_sample(), List.filled(count, Tap.add(chips)))
   expect given(shop) == exact and given(rounding(shop)) == rounded
 }
 
 test "a total that would round up to more than she has is too much" {
   (price, paid) = each((397, some(395)), (398, none), (399, none))
-  var shop = rounding(priced(after([:add(lollipop)]), lollipop, price))
+  var shop = rounding(priced(after(counted_sample(), [:add(lollipop)]), lollipop, price))
   shop.change_purse(:count(1, 4))
   expect given(shop) == paid.map(amount => (amount, 0))
   expect shop.ways_to_put_back().is_empty() == (paid is not none)
@@ -159,7 +153,7 @@ test "a total that would round up to more than she has is too much" {
 }
 
 test "a total that's over her money is too much, though it would round down to it" {
-  var shop = rounding(priced(after([:add(lollipop)]), lollipop, each(401, 402)))
+  var shop = rounding(priced(after(counted_sample(), [:add(lollipop)]), lollipop, each(401, 402)))
   shop.tap(:go_to_pay)
   expect shop.stage is :choosing and shop.payment() is none and shop.ways_to_put_back().size == 1
 }
@@ -174,7 +168,7 @@ fn at_the_till(total: Int) -> Int {
 }
 
 test "at every price, she either has coins for the till's amount, or is offered a card" {
-  var start = after([:add(lollipop)])
+  var start = after(counted_sample(), [:add(lollipop)])
   start.change_purse(:count(1, each(0..=5)))
   money = start.purse.money()
   for price in 1..=money + 3 {

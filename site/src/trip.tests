@@ -1,6 +1,6 @@
 import test_tabs { BrowserTab, css }
 import ./helpers {
-  counted_sample, faces, load, move_on, open_setup, priced, saved_trip, shopping_for,
+  after, counted_sample, faces, load, move_on, open_setup, priced, saved_trip, shopping_for,
 }
 import ./shop { Shop }
 
@@ -26,11 +26,6 @@ test "a tab that was asleep shows the coins that she has now, before she taps an
   load(tab, elsewhere, is_heard: false)
   tab.show()
   expect faces(tab, ".give") == "$1"
-}
-
-fn after(take shop: Shop, taps: [Tap]) -> Shop {
-  for next in taps { shop.tap(next) }
-  shop
 }
 
 fn recounted(take shop: Shop, change: PurseChange) -> Shop {
