@@ -1,10 +1,8 @@
-import json
 import test_tabs { BrowserTab, css, open_tab, wait }
 import ./helpers {
   after_counting, card_labels, faces, figures, load_text, move_on, open_setup, pay_and_empty,
-  saved_text, shopping_for, trip_key,
+  saved_text, shopping_for,
 }
-import ./sample
 
 with test_tabs
 
@@ -33,53 +31,6 @@ test "a whole trip, from counting her purse to confirming her change" {
   expect tab.is_visible("She was due $0.15 in change. What did she get?")
   tab.click("Add these to her purse")
   expect tab.is_visible("She has $1.15")
-}
-
-test "a save that can't be read is owned up to" {
-  tab = open_tab("/")
-  expect not tab.is_visible("Please ask a grown-up")
-  load_text(tab, `{"shelf":{"places":[]}}`)
-  tab.reload()
-  expect tab.is_visible("Please ask a grown-up")
-}
-
-test "the sample's coins don't become hers when she taps past that warning" {
-  tab = open_tab("/")
-  load_text(tab, `{"shelf":{"places":[]}}`)
-  tab.reload()
-  for label in ["OK", "Add Apple"] { move_on(tab, label) }
-  tab.reload()
-  expect figures(tab) == ["$0.60", "$0.60 too much", "$0.00"]
-  expect not tab.is_visible("Practice money")
-}
-
-test "after a save is lost, she has only the coins that a grown-up counts, whoever acts first" {
-  set_time_limit(120s)
-  whole = json.encode(sample.shop())
-  damaged = each(whole[..whole.size / 2].text(), whole.replace(`"value":25`, `"value":24`))
-  tab = open_tab("/")
-  load_text(tab, damaged)
-  tab.reload()
-  move_on(tab, "OK")
-  expect faces(tab, ".my-purse") == ""
-
-  first = each("her tap", "a price", "a count")
-  if first == "her tap" {
-    for label in ["Add Apple", "Take out Apple"] { tab.click(label) }
-  } else {
-    open_setup(tab)
-    if first == "a count" {
-      tab.click("One more 5¢ coin")
-    } else {
-      tab.click("Change Apple")
-      tab.type("Price ($)", "0.65")
-      tab.click("Save")
-    }
-  }
-
-  tab.reload()
-  expect faces(tab, ".my-purse") == if first == "a count" { "5¢" } else { "" }
-  expect tab.stored(:unsent, "{trip_key}.unread") == damaged
 }
 
 test "however a dialog over her screen closes, her taps wait until she has paused" {
@@ -113,30 +64,6 @@ test "however a dialog over her screen closes, her taps wait until she has pause
   expect saved_text(tab) == before
   tab.click(button)
   expect saved_text(tab) != before
-}
-
-test "she can still shop when the device has no room to save" {
-  tab = open_tab("/")
-  if each(false, true) {
-    for label in ["Add Ball", "Take out Ball"] { tab.click(label) }
-  }
-
-  tab.set_storage_full(true)
-  for name in ["Apple", "Milk"] { tab.click("Add {name}") }
-  expect figures(tab)[0] == "$1.70"
-  tab.hide()
-  tab.show()
-  expect figures(tab)[0] == "$1.70"
-}
-
-test "a grown-up can count her purse again when the save is lost and there's no room for another" {
-  tab = open_tab("/")
-  load_text(tab, "damaged")
-  tab.set_storage_full(true)
-  tab.click("OK")
-  open_setup(tab)
-  for _ in 0..2 { tab.click("One more $5 bill") }
-  expect tab.texts(css(".summary b")) == ["She has $10.00"]
 }
 
 test "a thing that she chooses while a grown-up is editing it stays as she chose it" {

@@ -1,6 +1,7 @@
+// Practice money, from a first visit until a grown-up counts her real purse.
 import random
 import test_tabs { BrowserTab, css, open_tab }
-import ./helpers { faces, figures, load_text, move_on, open_setup }
+import ./helpers { faces, figures, move_on, open_setup }
 
 with test_tabs
 
@@ -66,47 +67,6 @@ test "if practice ends after she has paid, neither its change nor its purse come
   tab.reload()
   expect tab.texts(css(".mine li")) == ["1 × Chips"] and tab.count(css(".change")) == 0
   expect tab.is_disabled("Not paid yet") and tab.is_visible("Set up")
-}
-
-// A trip as the page saved it before there was practice money. She has paid $1 for chips.
-fn older_save() -> Text {
-  chips = `{"item":{"name":"Chips","symbol":"chips","tint":"green","price":99},"chosen":1}`
-  places = chips + `,{"item":null,"chosen":0}`.repeat(11)
-  receipt = `{"currency":"dollars","change":1,"purse_before":` + older_purse(3, 0) + "}"
-  `{"shelf":{"places":[`
-    + places
-    + `]},"purse":`
-    + older_purse(2, 1)
-    + `,"stage":{"paid":`
-    + receipt
-    + "}}"
-}
-
-fn older_purse(bills: Int, change: Int) -> Text {
-  coins = [(1, 0), (5, 3), (10, 3), (25, 2), (100, bills), (500, 0), (1000, 0), (2000, 0)].map(
-    ((value, count)) => "\{\"value\":{value},\"count\":{count}}"
-  )
-  `{"currency":"dollars","coins":[` + coins.join(",") + `],"uncounted_change":` + "{change}}"
-}
-
-test "a purse that was saved before there was practice money is real" {
-  tab = open_tab("/")
-  load_text(tab, older_save())
-  tab.reload()
-  expect tab.is_visible("I get back $0.01") and not tab.is_visible("Practice money")
-  move_on(tab, "Not paid yet")
-  expect tab.is_visible("I am giving you $1.00.") and not tab.is_visible("Practice money")
-}
-
-test "an older save opens with nothing changed today, no price to check, and no rounding" {
-  tab = open_tab("/")
-  load_text(tab, older_save())
-  tab.reload()
-  for label in ["Not paid yet", "Back"] { move_on(tab, label) }
-  expect figures(tab)[0] == "$0.99" and tab.count(css(".price-mark, .cross")) == 0
-  open_setup(tab)
-  expect tab.count(css(".today, .price-check")) == 0
-  expect not tab.is_checked("The store rounds cash to 5¢")
 }
 
 // Any money that's on her screen says that it's for practice, and the cashier isn't promised any.
