@@ -1,8 +1,10 @@
 import test_tabs { BrowserTab, css, open_tab, wait }
 import ./helpers {
   card_labels, enter_price, faces, figures, load, marked, move_on, open_form, open_setup, priced,
-  saved_trip, shopping_for, switch_sold_out,
+  saved_trip, shopping_for, switch_sold_out, with_one_of_each,
 }
+import ./layout_helpers { are_in_sight, are_inside, resize_to, screens }
+import ./sample
 
 with test_tabs
 
@@ -190,4 +192,27 @@ test "a form that's still open when she pays in another tab changes nothing" {
   wait(1s)
   for label in ["Show her", "Empty my basket"] { tab.click(label) }
   expect saved_trip(tab) == elsewhere
+}
+
+test "on any screen, the form's buttons are in sight, and each of twelve things can be reached" {
+  set_time_limit(240s)
+  tab = shopping_for([])
+  window = resize_to(tab, screens[each(0..screens.size)])
+  load(tab, with_one_of_each(sample.shop()))
+  open_form(tab)
+  expect are_in_sight(tab, css("dialog :is(h2, ul, button)"), window)
+  expect not tab.overflows_horizontally(css("dialog ul"))
+
+  tab.type("Price of one Ball", "")
+  tab.click("Show her")
+  expect are_in_sight(tab, css("dialog :is(ul, .alert, button)"), window)
+  expect are_inside(tab, "Price of one Ball", tab.bounding_box(css("dialog ul")))
+  tab.type("Price of one Ball", "1.55")
+  for name in tab.texts(css("dialog li b")) { tab.click("Sold out: {name}") }
+  wait(1s)
+
+  // Whatever the second tap of two lands on, it's ignored.
+  for label in ["Show her", "Take out Apple", css(".way")] { tab.click(label) }
+  things = saved_trip(tab).shelf.chosen_things()
+  expect things.count(thing => thing.is_sold_out) == 12 and things[11].item.price == 155
 }

@@ -100,6 +100,11 @@ pub fn at_counter(things: [(Str, Price)], count: Int, currency: Currency, coins:
   after(Shop(stocked, hers), [:go_to_pay])
 }
 
+// Twenty notes, the widest request of three kinds, and change that takes many pieces.
+pub fn widest_of_three() -> Shop {
+  at_counter([(widest_name, 1408); 3], 9, :dollars, [2000; 20])
+}
+
 // Opens that shop, or the trip that another tab has begun, and taps these things.
 pub fn shopping_for(names: [Str]) -> BrowserTab {
   tab = open_tab("/")

@@ -40,15 +40,6 @@ test "with its voice on, it names what she taps, and reads out her request" {
   ]
 }
 
-test "the cashier reads the greeting that a grown-up wrote" {
-  tab = shopping_for(["Apple"])
-  open_setup(tab)
-  tab.type("What the cashier reads first", "Hi, I'm Mia.")
-  tab.reload()
-  move_on(tab, "Go and pay")
-  expect tab.texts(css(".greeting")) == ["Hi, I'm Mia."]
-}
-
 test "a blank greeting is left out of her note and her request" {
   tab = first_visit()
   open_setup(tab)

@@ -1,7 +1,8 @@
 // Questions about where things are drawn. Each takes a test's usual targets, and fails the test if
 // one matches nothing.
 import test_tabs { BoundingBox, BrowserTab, css }
-import ./helpers { faces }
+import ./helpers { faces, go_on_to_request, move_on, saved_trip }
+import ./piles { count_all }
 import ./purse { Purse }
 
 // A laptop, a tablet held both ways, a narrow window, and two phones held both ways. The last two
@@ -91,4 +92,34 @@ pub fn expect_whole_purse(tab: BrowserTab, hers: Purse) {
   expect are_inside(tab, css(".contents :is(.coin, .count)"), room)
   expect tab.bounding_boxes(css(".contents .coin")).all(coin => coin.width >= 12.0)
   expect are_clear_of(tab, css(".my-purse .contents"), "Go and pay")
+}
+
+// She might never think to scroll, and would then hand over too little.
+pub fn expect_coins_in_sight(tab: BrowserTab, window: BoundingBox) {
+  coins = css(".give .coin")
+  expect are_inside(tab, coins, window) and are_whole_in(tab, ".give .opening", ".coin")
+  expect tab.bounding_boxes(coins).all(coin => coin.width >= 16.0)
+}
+
+// Takes her from the counter to an empty basket, and checks each screen on the way.
+pub fn pay_in_sight(tab: BrowserTab, window: BoundingBox) {
+  paying = saved_trip(tab)
+  payment = paying.payment() else panic("she's at the counter")
+  expect is_one_screenful(tab, window)
+  expect are_whole_in(tab, ".change", "h2")
+  if count_all(payment.coins) <= 20 { expect_coins_in_sight(tab, window) }
+
+  go_on_to_request(tab)
+  expect is_one_screenful(tab, window)
+  if paying.shelf.chosen_things().size <= 3 and tab.has_text(css(".greeting"), "Hello.") {
+    expect are_whole_in(tab, ".show .opening", ".request, .request *")
+  } else if not are_inside(tab, css(".request"), tab.bounding_box(css(".show .opening"))) {
+    expect tab.texts(css(".show .more")) == ["More"]
+  }
+
+  move_on(tab, "I paid")
+  expect is_one_screenful(tab, window)
+  expect are_whole_in(tab, ".change", "h2")
+  move_on(tab, "Empty my basket")
+  expect saved_trip(tab).shelf.total() == 0
 }

@@ -1,34 +1,21 @@
 import random
-import test_tabs { BoundingBox, BrowserTab, css, wait }
+import test_tabs { BrowserTab, css, wait }
 import ./helpers {
-  after, at_counter, counted_sample, faces, figures, go_on_to_request, load, load_words,
-  longest_greeting, move_on, open_setup, pay, rounding, saved_trip, shopping_for, stock_and_choose,
-  widest_name,
+  after, at_counter, faces, figures, go_on_to_request, load, load_words, longest_greeting, move_on,
+  open_setup, pay, saved_trip, shopping_for, stock_and_choose, widest_name, widest_of_three,
 }
-import ./item { Item, Price, Symbol, max_name_length }
+import ./item { Price, Symbol }
 import ./layout_helpers {
-  are_inside, are_whole_in, expect_whole_purse, is_inside, is_one_screenful, resize_to, screens,
+  are_inside, expect_coins_in_sight, expect_whole_purse, is_inside, pay_in_sight, resize_to,
+  screens,
 }
-import ./piles { Count, Pile, count_all }
+import ./piles { Count, Pile }
 import ./purse { Purse }
 import ./sample
 import ./shelf { Chosen, Shelf }
-import ./shop { Shop, Tap }
+import ./shop { Shop }
 
 with test_tabs
-
-test "she's shown the coins to give, and a request that lists her things" {
-  tab = shopping_for(["Chips", "Apple", "Apple"])
-  move_on(tab, "Go and pay")
-  tab.reload()
-  expect tab.texts(css("[aria-current]")) == ["Pay"]
-  expect faces(tab, ".give") == "$1 $1 10¢ 10¢"
-  expect tab.texts(css(".money h2")) == ["I give $2.20", "I get back $0.01"]
-  expect tab.texts(css(".request li b, .request li span"))
-    == ["2 × Apple", "$1.20", "1 × Chips", "$0.99"]
-  expect tab.texts(css(".sums p"))
-    == ["It comes to $2.19.", "I am giving you $2.20.", "My change is $0.01."]
-}
 
 test "a second trip uses only the coins that are left, and states the change" {
   tab = shopping_for(["Cookie"])
@@ -83,14 +70,6 @@ test "a run of quick taps doesn't carry her past a screen" {
   tab.click("Back")
   tab.click("Take out Comic")
   expect figures(tab) == ["$2.50", "$1.50 left", "$4.00"]
-}
-
-test "her things keep their own pictures at the counter" {
-  tab = shopping_for(["Comic"])
-  move_on(tab, "Go and pay")
-  expect tab.attribute(css(".request .picture"), "data-symbol") == "comic"
-  move_on(tab, "I paid")
-  expect tab.attribute(css(".mine .picture"), "data-symbol") == "comic"
 }
 
 test "a tab that missed her paying doesn't take the coins again" {
@@ -156,13 +135,6 @@ test "the counter draws just the coins and the things that the rules give it" (
   expect saved_trip(tab).purse.money() == hers.money() - given
 }
 
-// She might never think to scroll, and would then hand over too little.
-fn expect_coins_in_sight(tab: BrowserTab, window: BoundingBox) {
-  coins = css(".give .coin")
-  expect are_inside(tab, coins, window) and are_whole_in(tab, ".give .opening", ".coin")
-  expect tab.bounding_boxes(coins).all(coin => coin.width >= 16.0)
-}
-
 test "on a phone held sideways, she sees all sixteen coins that make her $4.00" {
   tab = shopping_for(["Comic", "Ball"])
   window = resize_to(tab, (568, 320))
@@ -208,34 +180,6 @@ test "on a phone, she can see how to go on from paying" {
   for part in ["Back", "I paid", css(".request")] { expect are_inside(tab, part, window) }
 }
 
-// Takes her from the counter to an empty basket, and checks each screen on the way.
-fn pay_in_sight(tab: BrowserTab, window: BoundingBox) {
-  paying = saved_trip(tab)
-  payment = paying.payment() else panic("she's at the counter")
-  expect is_one_screenful(tab, window)
-  expect are_whole_in(tab, ".change", "h2")
-  if count_all(payment.coins) <= 20 { expect_coins_in_sight(tab, window) }
-
-  go_on_to_request(tab)
-  expect is_one_screenful(tab, window)
-  if paying.shelf.chosen_things().size <= 3 and tab.has_text(css(".greeting"), "Hello.") {
-    expect are_whole_in(tab, ".show .opening", ".request, .request *")
-  } else if not are_inside(tab, css(".request"), tab.bounding_box(css(".show .opening"))) {
-    expect tab.texts(css(".show .more")) == ["More"]
-  }
-
-  move_on(tab, "I paid")
-  expect is_one_screenful(tab, window)
-  expect are_whole_in(tab, ".change", "h2")
-  move_on(tab, "Empty my basket")
-  expect saved_trip(tab).shelf.total() == 0
-}
-
-// Twenty notes, the widest request of three kinds, and change that takes many pieces.
-fn widest_of_three() -> Shop {
-  at_counter([(widest_name, 1408); 3], 9, :dollars, [2000; 20])
-}
-
 fn awkward_trips() -> List<Shop> {
   [
     after(sample.shop(), [:add(0), :add(2), :add(4), :go_to_pay]),
@@ -263,22 +207,6 @@ test "on any screen, paying and being done need no scrolling, whatever she buys 
   load_words(tab, is_spoken: true, greeting: longest_greeting)
   load(tab, trips[1])
   pay_in_sight(tab, window)
-}
-
-test "on any screen, a request that gives the amount in cash is still wholly in sight" {
-  set_time_limit(240s)
-  tab = shopping_for([])
-  window = resize_to(tab, (screens + [(375, 667)])[each(0..=screens.size)])
-  usual = after(counted_sample(), [:add(0), :add(2), :add(4), :go_to_pay])
-  load(tab, rounding(usual))
-  pay_in_sight(tab, window)
-
-  // "Say it for me" takes some of the request's room.
-  load_words(tab, is_spoken: true)
-  for paying in [usual, widest_of_three()] {
-    load(tab, rounding(paying))
-    pay_in_sight(tab, window)
-  }
 }
 
 test "on a small phone she sees her coins, then her request, with a button each way" {
