@@ -116,6 +116,12 @@ pub fn shopping_for(names: [Str]) -> BrowserTab {
 // The basket's cost, what's left or over, and her money.
 pub fn figures(tab: BrowserTab) -> List<Text> { tab.texts(css(".bar b, .bar .verdict")) }
 
+// The width that the page has asked for, such as "30%".
+pub fn style_width(tab: BrowserTab, selector: Str) -> Text {
+  style = tab.attribute(css(selector), "style") else ""
+  (style.cut_text("width: ").1 else "").cut(';').0
+}
+
 // Taps something that changes the screen, and pauses as a person would.
 pub fn move_on(tab: BrowserTab, label: Str) {
   tab.click(label)

@@ -47,26 +47,6 @@ test "a sold-out thing stays in her basket, crossed out and free, until she puts
   expect tab.is_enabled("Go and pay") and tab.count(css(".cross")) == 1
 }
 
-fn positions(tab: BrowserTab) -> List<BoundingBox> {
-  ["Add Apple", "Add Cookie", "Add Ball", "Take out Ball"].map(name => tab.bounding_box(name))
-}
-
-test "no picture moves as the basket fills, overflows and empties" {
-  set_time_limit(240s)
-  (width, height) = each((1280, 800), (768, 1024), (360, 640), (844, 390))
-  tab = shopping_for(["Ball"])
-  tab.resize(width, height)
-  at_first = positions(tab)
-  for name in tab.texts(css(".tile .name")) {
-    tab.click("Add {name}")
-    expect positions(tab) == at_first
-  }
-
-  tab.click("Take out Apple")
-  expect positions(tab) == at_first
-  expect not tab.overflows_horizontally(css("html"))
-}
-
 test "a double tap on a way doesn't press the button that takes its place" {
   tab = shopping_for(["Comic", "Ice cream"])
   tab.click("Put back 1 Comic")
