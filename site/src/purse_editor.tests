@@ -15,24 +15,6 @@ test "counting less money overflows her basket, and takes nothing out of it" {
   expect figures(tab) == ["$3.10", "$0.86 too much", "$2.24"]
 }
 
-test "a count that makes no sense isn't taken" {
-  tab = shopping_for([])
-  open_setup(tab)
-  for count in ["-1", "100", "two", "1.5"] {
-    tab.type("Number of $1 bills", count)
-    tab.press("tab")
-    expect tab.is_visible("She has $4.00")
-  }
-}
-
-test "a count that's rubbed out means that she has none" {
-  tab = shopping_for([])
-  open_setup(tab)
-  tab.type("Number of $1 bills", "")
-  tab.click("Back to shopping")
-  expect figures(tab)[2] == "$1.00"
-}
-
 test "a grown-up who types over a count either changes it, or is told that it wasn't taken" {
   set_time_limit(120s)
   (typed, meant) = each(
@@ -44,16 +26,22 @@ test "a grown-up who types over a count either changes it, or is told that it wa
     ("100", none),
     ("-1", none),
     ("1.5", none),
+    ("two", none),
     ("none", none),
   )
 
   tab = shopping_for([])
   open_setup(tab)
   tab.type("Number of $1 bills", typed)
-  if each(false, true) { tab.press("tab") }
+  money = "${(meant else 3) + 1}.00"
+  if each(false, true) {
+    tab.press("tab")
+    expect tab.is_visible("She has {money}")
+  }
+
   expect tab.is_visible("Must be 0 to 99.") == (meant is none)
   tab.click("Back to shopping")
-  expect figures(tab)[2] == "${(meant else 3) + 1}.00" and tab.count(role(:alert)) == 0
+  expect figures(tab)[2] == money and tab.count(role(:alert)) == 0
 }
 
 test "a refused count is explained beside it, and she never sees that" {

@@ -158,7 +158,8 @@ test "a total that's over her money is too much, though it would round down to i
   expect shop.stage is :choosing and shop.payment() is none and shop.ways_to_put_back().size == 1
 }
 
-// A plain model, from the ticket's words.
+// A plain model of a till that rounds. A last digit of 1, 2, 6 or 7 goes down to a multiple of 5,
+// and 3, 4, 8 or 9 goes up. A total of just 1 or 2 cents stays as it is.
 fn at_the_till(total: Int) -> Int {
   if total is 1 | 2 { return total }
   step = if total % 10 is 1 | 2 | 6 | 7 { -1 } else { 1 }
@@ -229,7 +230,8 @@ type Step =
   | forget(Spot)
   | back_to_usual
 
-// A plain model of one thing, from the ticket's words.
+// A plain model of one thing, by the rules under "Today's prices" in README.md. `today` is what it
+// costs now, and `asked` is the price that the setup has a question about.
 data Tag { usual: Int, today: Int, is_sold_out: Bool = false, asked: Int? = none }
 
 test "prices and questions follow a plain model, and the trip reads back as it's saved" (
