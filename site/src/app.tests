@@ -8,6 +8,7 @@ with test_tabs
 
 fn marked_step(tab: BrowserTab) -> Text { tab.texts(css("[aria-current]")).join(" ") }
 
+// README.md gives this trip as its example.
 test "a whole trip, from counting her purse to confirming her change" {
   set_time_limit(120s)
   tab = after_counting([("$1 bills", 2), ("25¢ coins", 1)])
